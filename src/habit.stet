@@ -1,0 +1,48 @@
+// Habits, and how a list of them picks a turn. The vacuum's secret and the player's guess are both
+// such lists.
+import ./senses { Lamp, Reading, Senses }
+
+pub table Timing | words: Str   | meaning: Str {
+  each_time      | "every"      | "on each step that the lamp is lit"
+  second         | "every 2nd"  | "when the lamp is lit and its count is 2, 4 or 6"
+  third          | "every 3rd"  | "when the lamp is lit and its count is 3 or 6"
+  later          | "step after" | "when the lamp was lit on the step before"
+  ending         | "end of"     | "when the lamp was lit on the step before, and now isn't"
+}
+
+pub table Turn | words: Str    | told: Str {
+  left         | "turn left"   | "turns left"
+  right        | "turn right"  | "turns right"
+  around       | "reverse"     | "reverses"
+  straight     | "go straight" | "goes straight"
+}
+
+pub data Habit { timing: Timing, lamp: Lamp, turn: Turn }
+
+fn Timing.is_due(self, reading: Reading) -> Bool {
+  match self {
+    :each_time => reading.is_lit
+    :second => reading.is_lit and reading.count % 2 == 0
+    :third => reading.is_lit and reading.count % 3 == 0
+    :later => reading.was_lit
+    :ending => reading.was_lit and not reading.is_lit
+  }
+}
+
+pub fn Habit.is_due(self, sensed: Senses) -> Bool { @timing.is_due(sensed.reading(@lamp)) }
+
+// Returns the position of the habit that decides, which is the first that's due.
+pub fn deciding(habits: [Habit], sensed: Senses) -> Size? {
+  habits.find_where(each => each.is_due(sensed))
+}
+
+pub fn choose(habits: [Habit], sensed: Senses) -> Turn {
+  claim if habits.all(each => not each.is_due(sensed)) { result == :straight }
+  claim every i in 0..habits.size {
+    if habits[i].is_due(sensed) and every j in 0..i { not habits[j].is_due(sensed) } {
+      result == habits[i].turn
+    }
+  }
+
+  if deciding(habits, sensed) is some(at) { habits[at].turn } else { :straight }
+}
