@@ -1,6 +1,6 @@
 // Makes up rooms.
 import random { Rng }
-import ./room { Area, Furniture, Heading, Kind, Room, whole_floor }
+import ./room { Area, Furniture, Heading, Height, Kind, Room, Width, whole_floor }
 
 const furniture_count = 4
 const rug_count = 2
@@ -28,7 +28,7 @@ pub fn random_room(edit rng: Rng) -> Room {
 
 // Takes an area of this size, or returns none if there's no space left for one. There's always a
 // gap between two areas, so furniture can't shut off a part of the floor.
-fn place(edit rng: Rng, edit taken: List<Area>, width: Int, height: Int) -> Area? {
+fn place(edit rng: Rng, edit taken: List<Area>, width: Width, height: Height) -> Area? {
   corners = Area { ..whole_floor, width: room.columns - width + 1, height: room.rows - height + 1 }
   choices = corners.spots()
     .map(corner => Area { column: corner.column, row: corner.row, width, height })

@@ -3,7 +3,7 @@ test "the same seed gives the same room" (seed: u32) {
   expect random_room(edit one) == random_room(edit other)
 }
 
-test "a room has furniture, rugs and crumbs, all inside it and none on another" (seed: u32) {
+test "a room has furniture, rugs and crumbs, and none on another" (seed: u32) {
   var rng = random.new(seed)
   made = random_room(edit rng)
   expect made.furniture.size == 4 and made.crumbs.size == 11
@@ -12,7 +12,7 @@ test "a room has furniture, rugs and crumbs, all inside it and none on another" 
     + made.rugs.flat_map(rug => rug.spots())
     + made.crumbs
     + [made.start]
-  expect covered.all(spot => spot.is_inside()) and Set.of(covered).size == covered.size
+  expect Set.of(covered).size == covered.size
 }
 
 test "all of the floor can be reached from the start" (seed: u32) {
@@ -21,8 +21,7 @@ test "all of the floor can be reached from the start" (seed: u32) {
   var reached = Set.of([made.start]), frontier: List<room.Spot> = [made.start]
   while frontier.pop() is some(spot) {
     for heading in Heading.all {
-      next = spot.toward(heading)
-      if made.is_open(next) and not reached.has(next) {
+      if spot.toward(heading) is some(next) and made.is_open(next) and not reached.has(next) {
         reached.add(next)
         frontier.push(next)
       }

@@ -36,9 +36,17 @@ table turned(heading: Heading, turn: Turn) -> Heading {
   :west  | :around   => :east
 }
 
-// A robot always turns as its habits say, from its senses alone.
 pub fn drive(place: Room, boxes: Boxes, habits: [Habit]) -> Trail {
   claim is_run(result, place, boxes, habits)
+
+  // It has no other secrets: each turn follows from the habits and the senses alone.
+  claim every step in result { step.turn == choose(habits, step.senses) }
+
+  // It's never in a wall or in furniture.
+  claim every step in result { is_on_floor(step.spot, place) }
+
+  // It stays where it is, or drives one tile the way that it faces, and never into the box.
+  claim every at in 1..step_count { is_fair_move(result[at - 1], result[at].spot, boxes[at - 1]) }
 
   var trail: List<Step> = [decide(switch_on(place), habits)]
   for at in 1..step_count {
@@ -58,6 +66,22 @@ pub spec fn is_run(trail: [Step], place: Room, boxes: Boxes, habits: [Habit]) ->
     }
 }
 
+spec fn is_on_floor(spot: Spot, place: Room) -> Bool {
+  0 <= spot.column < room.columns and 0 <= spot.row < room.rows and every piece in place.furniture {
+    spot.column < piece.area.column
+      or spot.column >= piece.area.column + piece.area.width
+      or spot.row < piece.area.row
+      or spot.row >= piece.area.row + piece.area.height
+  }
+}
+
+spec fn is_fair_move(from: Step, to: Spot, box: Spot?) -> Bool {
+  to == from.spot
+    or (to.column == from.spot.column + from.heading.across
+      and to.row == from.spot.row + from.heading.down
+      and box != some(to))
+}
+
 // A robot that has read its lamps, and hasn't turned yet.
 data Arrival { spot: Spot, senses: Senses, heading: Heading, crumbs_left: List<Spot> }
 
@@ -74,7 +98,7 @@ fn switch_on(place: Room) -> Arrival {
 fn roll(from: Step, place: Room, box: Spot?) -> Arrival {
   ahead = from.spot.toward(from.heading)
   is_blocked = is_solid(place, box, ahead)
-  spot = if is_blocked { from.spot } else { ahead }
+  spot = if ahead is some(next) and not is_blocked { next } else { from.spot }
   senses = from.senses.next(
     bump: is_blocked,
     rug: place.has_rug(spot),
@@ -86,7 +110,9 @@ fn roll(from: Step, place: Room, box: Spot?) -> Arrival {
   Arrival { spot, senses, heading: from.heading, crumbs_left }
 }
 
-fn is_solid(place: Room, box: Spot?, spot: Spot) -> Bool { not place.is_open(spot) or box == spot }
+fn is_solid(place: Room, box: Spot?, neighbor: Spot?) -> Bool {
+  if neighbor is some(spot) { not place.is_open(spot) or box == spot } else { true }
+}
 
 fn decide(arrival: Arrival, habits: [Habit]) -> Step {
   turn = choose(habits, arrival.senses)
@@ -116,5 +142,72 @@ pub fn first_disagreement(vacuum: Trail, ghost: Trail) -> StepIndex? {
 pub spec fn agree_before(vacuum: [Step], ghost: [Step], end: Int) -> Bool {
   end <= vacuum.size and end <= ghost.size and every at in 0..end {
     vacuum[at].spot == ghost[at].spot and vacuum[at].heading == ghost[at].heading
+  }
+}
+
+// Two lists of habits give the same run if they make the same choices along it, whatever they'd do
+// elsewhere and however they're phrased.
+pub proof fn phrasing_is_ignored(place: Room, boxes: Boxes, secret: [Habit], guess: [Habit]) {
+  claim if drive(place, boxes, secret).all(step => choose(guess, step.senses) == step.turn) {
+    drive(place, boxes, guess) == drive(place, boxes, secret)
+  }
+
+  runs_agree(
+    drive(place, boxes, secret),
+    drive(place, boxes, guess),
+    place,
+    boxes,
+    boxes,
+    secret,
+    guess,
+    last_step,
+  )
+}
+
+// Moving the box at one step changes nothing up to that step.
+pub proof fn the_past_is_kept(
+  place: Room,
+  before: Boxes,
+  after: Boxes,
+  habits: [Habit],
+  at: StepIndex,
+) {
+  require every earlier in 0..at { before[earlier] == after[earlier] }
+
+  claim every step in 0..=at {
+    drive(place, before, habits)[step] == drive(place, after, habits)[step]
+  }
+
+  runs_agree(
+    drive(place, before, habits),
+    drive(place, after, habits),
+    place,
+    before,
+    after,
+    habits,
+    habits,
+    at,
+  )
+}
+
+proof fn runs_agree(
+  a: Trail,
+  b: Trail,
+  place: Room,
+  a_boxes: Boxes,
+  b_boxes: Boxes,
+  a_habits: [Habit],
+  b_habits: [Habit],
+  last: StepIndex,
+) {
+  require is_run(a, place, a_boxes, a_habits), is_run(b, place, b_boxes, b_habits)
+  require every at in 0..last { a_boxes[at] == b_boxes[at] }
+
+  claim if a.all(step => choose(b_habits, step.senses) == step.turn) {
+    every at in 0..=last { a[at] == b[at] }
+  }
+
+  if last > 0 {
+    runs_agree(a, b, place, a_boxes, b_boxes, a_habits, b_habits, last - 1)
   }
 }

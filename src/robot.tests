@@ -3,7 +3,7 @@ import ./furnish
 import ./room { Area, Furniture }
 import ./senses { Lamp }
 
-fn tile(column: Int, row: Int) -> Spot { Spot { column, row } }
+fn tile(column: room.Column, row: room.Row) -> Spot { Spot { column, row } }
 
 // Along the top wall there are crumbs, a rug and then the cat.
 const hallway = Room {

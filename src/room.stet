@@ -4,8 +4,13 @@
 pub const columns = 13
 pub const rows = 9
 
-// A tile, counted from the top left. It may be outside the room, as the tile beyond a wall is.
-pub data Spot { column: Int, row: Int }
+pub type Column = Int where 0 <= it < columns
+pub type Row = Int where 0 <= it < rows
+pub type Width = Int where 1 <= it <= columns
+pub type Height = Int where 1 <= it <= rows
+
+// A tile, counted from the top left.
+pub data Spot { column: Column, row: Row }
 
 pub table Heading | across: Int | down: Int {
   north           | 0           | -1
@@ -14,13 +19,13 @@ pub table Heading | across: Int | down: Int {
   west            | -1          | 0
 }
 
-pub fn Spot.toward(self, heading: Heading) -> Spot {
-  Spot { column: @column + heading.across, row: @row + heading.down }
+// Returns the next tile that way, or none if there's a wall.
+pub fn Spot.toward(self, heading: Heading) -> Spot? {
+  Spot { column: try Column.of(@column + heading.across), row: try Row.of(@row + heading.down) }
 }
 
-pub fn Spot.is_inside(self) -> Bool { 0 <= @column < columns and 0 <= @row < rows }
-
-pub data Area { column: Int, row: Int, width: Int, height: Int }
+pub data Area { column: Column, row: Row, width: Width, height: Height }
+  where column + width <= columns and row + height <= rows
 
 pub fn Area.has(self, spot: Spot) -> Bool {
   @column <= spot.column < @column + @width and @row <= spot.row < @row + @height
@@ -37,15 +42,15 @@ pub fn Area.spots(self) -> List<Spot> {
 
 pub const whole_floor = Area { column: 0, row: 0, width: columns, height: rows }
 
-pub table Kind | label: Str | width: Int | height: Int {
-  sofa         | "sofa"     | 4          | 1
-  bed          | "bed"      | 2          | 3
-  piano        | "piano"    | 3          | 2
-  dining       | "table"    | 2          | 2
-  desk         | "desk"     | 3          | 1
-  shelf        | "books"    | 2          | 1
-  plant        | "ivy"      | 1          | 1
-  cat          | "cat"      | 1          | 1
+pub table Kind | label: Str | width: Width | height: Height {
+  sofa         | "sofa"     | 4            | 1
+  bed          | "bed"      | 2            | 3
+  piano        | "piano"    | 3            | 2
+  dining       | "table"    | 2            | 2
+  desk         | "desk"     | 3            | 1
+  shelf        | "books"    | 2            | 1
+  plant        | "ivy"      | 1            | 1
+  cat          | "cat"      | 1            | 1
 }
 
 pub data Furniture { kind: Kind, area: Area }
@@ -59,7 +64,7 @@ pub data Room {
 } where is_clear(furniture, start)
 
 fn is_clear(furniture: [Furniture], spot: Spot) -> Bool {
-  spot.is_inside() and not furniture.any(piece => piece.area.has(spot))
+  not furniture.any(piece => piece.area.has(spot))
 }
 
 // Returns whether a robot could stand there, if there were no box.
