@@ -46,3 +46,15 @@ pub fn choose(habits: [Habit], sensed: Senses) -> Turn {
 
   if deciding(habits, sensed) is some(at) { habits[at].turn } else { :straight }
 }
+
+// Returns every habit that the menu can make.
+pub fn all_habits() -> List<Habit> {
+  Timing.all.flat_map(timing => {
+    Lamp.all.flat_map(lamp => Turn.all.map(turn => Habit { timing, lamp, turn }))
+  })
+}
+
+// The player has this many slots. It's more than any secret needs, so a wordier guess fits too.
+pub const max_habits = 5
+
+pub type Habits = List<Habit> where it.size <= max_habits

@@ -1,0 +1,60 @@
+// Deals secrets, and rooms that are fair places to watch or test them. Both are drawn at random
+// until one passes its check.
+import random { Rng }
+import ./furnish
+import ./habit { Habit, Habits, all_habits, choose }
+import ./level { Level }
+import ./robot { Trail, drive, no_boxes }
+import ./room { Room }
+
+// Once could be a coincidence, and a player needs a pattern.
+const min_showings = 3
+const min_tiles_visited = 32
+const max_steps_in_one_place = 4
+
+// A secret is kept only if it suits several of a sample of rooms, so that `fresh_room` will soon
+// find as many more as the player needs.
+const sample_size = 40
+const min_suitable_rooms = 5
+
+pub fn random_secret(edit rng: Rng, level: Level) -> Habits {
+  claim result.size == level.habit_count
+
+  allowed = all_habits().filter(candidate => level.allows(candidate))
+  sample = List.filled_by(sample_size, _ => furnish.random_room(edit rng))
+  loop {
+    secret = rng.sample(allowed, level.habit_count)
+    if level.fits_clue(secret)
+        and sample.count(place => suits(place, secret)) >= min_suitable_rooms {
+      return secret
+    }
+  }
+}
+
+pub fn fresh_room(edit rng: Rng, secret: [Habit], seen: [Room]) -> Room {
+  claim not seen.has(result) and suits(result, secret)
+
+  loop {
+    place = furnish.random_room(edit rng)
+    if not seen.has(place) and suits(place, secret) { return place }
+  }
+}
+
+// A room suits a secret if the vacuum gets around in it, and shows each of its habits.
+pub fn suits(place: Room, secret: [Habit]) -> Bool {
+  trail = drive(place, no_boxes, secret)
+  if not is_lively(trail) { return false }
+  for at in 0..secret.size {
+    others = secret[..at] + secret[at + 1..]
+    showings = trail.count(step => choose(others, step.senses) != step.turn)
+    if showings < min_showings { return false }
+  }
+
+  true
+}
+
+fn is_lively(trail: Trail) -> Bool {
+  spots = trail.map(step => step.spot)
+  Set.of(spots).size >= min_tiles_visited
+    and spots.chunks_by(spot => spot).all(stay => stay.size <= max_steps_in_one_place)
+}

@@ -1,0 +1,45 @@
+import ./robot { first_disagreement }
+import ./room { Spot }
+
+const bump_left = Habit { timing: :each_time, lamp: :bump, turn: :left }
+const empty_room = Room { start: Spot { column: 6, row: 4 }, heading: :east }
+
+test "every level deals secrets that fit its clue, with rooms where each habit is needed" {
+  set_time_limit(120s)
+  level = each(Level.all)
+  for seed in 0..5 {
+    var rng = random.new(seed)
+    secret = random_secret(edit rng, level)
+    expect secret.size == level.habit_count and level.fits_clue(secret)
+    expect secret.all(one => level.allows(one))
+
+    place = fresh_room(edit rng, secret, [])
+    vacuum = drive(place, no_boxes, secret)
+    for left_out in secret {
+      ghost = drive(place, no_boxes, secret.filter(one => one != left_out))
+      expect first_disagreement(vacuum, ghost) is not none
+    }
+  }
+}
+
+test "a room that was seen is passed over, even if it's drawn again" {
+  var rng = random.new(1), same_rng = random.new(1)
+  first = fresh_room(edit rng, [bump_left], [])
+  expect fresh_room(edit same_rng, [bump_left], [first]) != first
+}
+
+test "a room doesn't suit a habit that never shows in it, or one that a higher habit hides" {
+  expect suits(empty_room, [bump_left])
+  expect not suits(empty_room, [bump_left, Habit { ..bump_left, lamp: :rug }])
+  expect not suits(empty_room, [bump_left, Habit { ..bump_left, timing: :second, turn: :right }])
+}
+
+test "a room doesn't suit a vacuum that gets stuck, or only paces" {
+  expect not suits(empty_room, [])
+  expect not suits(empty_room, [Habit { ..bump_left, turn: :around }])
+}
+
+test "the cases go through the levels, and then stay at the last" {
+  expect Level.of_case(1) == :unboxing and Level.of_case(6) == :parting
+  expect Level.of_case(7) == :eccentric and Level.of_case(1_000_000) == :eccentric
+}
