@@ -1,31 +1,33 @@
-// vacuum [--seed N]
+// vacuum [--seed N] [--case N]
 //
 // Runs the game on the terminal until the player quits.
 import cli
 import io
-import random
 import screen_io { ScreenIo }
 import terminal
 import extra/term_ui as ui
-import ./furnish
-import ./room { Room }
+import ./game { Game }
 import ./view
+
+type FirstCase = u32 where it >= 1
 
 // What Is the Vacuum Thinking: watch a robot vacuum, and work out its secret habits.
 data Options {
-  seed: u32?,  // deal the same cases as another game with this seed
+  seed: u32?,                 // deal the same cases as another game with this seed
+  first_case: FirstCase = 1,  // begin at this case. They get harder up to case 7
 }
 
-Options is cli.Cli { seed as "--seed N" }
+Options is cli.Cli { seed as "--seed N", first_case as "--case N" }
 
 // How long the program has to finish after a signal such as SIGTERM.
 const time_to_stop = 5s
 
 // Takes over the terminal, runs the view until it ends, and then puts the terminal back.
-fn run_on_screen(edit shown: Room) -> ui.Ending {
+fn run_on_screen(edit state: Game) -> ui.Ending {
   (ending, received) = terminal.full_screen(time_to_stop, screen => with ScreenIo = screen.io() {
-    ui.run(edit shown, (edit draft, edit provider) => with ui.View = edit provider {
-      view.show(draft)
+    options = ui.Options { uses_mouse: false, uses_alt: false }
+    ui.run(edit state, options, (edit draft, edit provider) => with ui.View = edit provider {
+      view.show(edit draft)
     })
   })
 
@@ -36,9 +38,9 @@ fn run_on_screen(edit shown: Room) -> ui.Ending {
 
 fn main() -> u8 {
   options = cli.read<Options>("vacuum") catch e { return cli.report(e) }
-  var rng = random.new(options.seed else u32(Random.below(1_000_000)))
-  var shown = furnish.random_room(edit rng)
-  ending = run_on_screen(edit shown) catch e {
+  seed = options.seed else u32(Random.below(1_000_000))
+  var state = Game.new(seed, options.first_case)
+  ending = run_on_screen(edit state) catch e {
     return io.report(1, "vacuum: can't use the terminal: {e}")
   }
 

@@ -1,16 +1,77 @@
 // What the screen shows, and what each key does.
 import extra/term_ui as ui
-import ./room { Room }
+import extra/tui { Run, Style }
+import ./game { Game }
+import ./look { muted, run, strong }
+import ./robot { last_step, step_count }
 import ./room_view
+import ./senses { Lamp, Senses }
 
-pub fn show(shown: Room) {
-  ui.label("What Is the Vacuum Thinking")
-  ui.panel("Room", width: :fixed(room_view.width + 2), () => {
-    ui.canvas(height: :fixed(room_view.height), (edit frame) => {
-      room_view.draw_room(edit frame, shown, shown.crumbs)
-    })
+const columns = 80
+const rows = 24
+const step_time = 280ms
+
+// This runs again after every key or timer, so the state changes only inside a handler.
+pub fn show(edit state: Game) {
+  ui.with_size((screen_columns, screen_rows) => {
+    if screen_columns < columns or screen_rows < rows {
+      ui.text(
+        "The game needs a window of {columns} by {rows}. Make this larger, or press q to quit."
+      )
+    } else {
+      ui.column(padding: ((screen_columns - columns) / 2, (screen_rows - rows) / 2), () => {
+        draw(state)
+      })
+
+      handle_keys(edit state)
+    }
   })
 
-  if ui.is_pressed(:char('q'), help: "quit") { ui.quit() }
-  ui.key_help()
+  if ui.is_pressed(:char('q')) { ui.quit() }
+}
+
+fn handle_keys(edit state: Game) {
+  if state.is_playing and ui.every("step", step_time) { state.tick() }
+  if ui.is_pressed(:char(' ')) { state.play_or_pause() }
+  if ui.is_pressed(:left) { state.step_back() }
+  if ui.is_pressed(:right) { state.step_forward() }
+  if ui.is_pressed(:char('s')) or ui.is_pressed(:home) { state.pause_at(0) }
+  if ui.is_pressed(:char('e')) or ui.is_pressed(:end) { state.pause_at(last_step) }
+}
+
+fn draw(state: Game) {
+  vacuum = state.vacuum_trail()
+  title_line(state)
+  ui.row(() => {
+    room_view.panel(state.study, vacuum)
+    ui.column(width: :fill, () => lamp_panel(state, vacuum[state.study.now].senses))
+  })
+
+  ui.label(" {state.puzzle.level().clue}")
+  key_line([("space", "play/pause"), ("←→", "step"), ("s/e", "start/end"), ("q", "quit")])
+}
+
+fn title_line(state: Game) {
+  ui.row(padding: (1, 0), () => {
+    ui.label("What Is the Vacuum Thinking", style: Style { color: look.vacuum_color, bold: true })
+    ui.spacer()
+    ui.label("Case {state.puzzle.number}: {state.puzzle.level().title}", style: strong)
+  })
+}
+
+fn lamp_panel(state: Game, sensed: Senses) {
+  paused = if state.is_playing { "" } else { ", paused" }
+  ui.panel("Lamps at step {state.study.now + 1} of {step_count}{paused}", () => {
+    ui.styled_text(Lamp.all.flat_map(lamp => lamp_runs(lamp, sensed)), wraps: false)
+  })
+}
+
+fn lamp_runs(lamp: Lamp, sensed: Senses) -> List<Run> {
+  if not sensed.reading(lamp).is_lit { return [run(" ○ {lamp.name} ", muted)] }
+  [run(" ● {lamp.name} ", Style { color: look.lamp_color(lamp), bold: true, reverse: true })]
+}
+
+fn key_line(keys: [(Str, Str)]) {
+  runs = keys.flat_map(((key, action)) => [run(" {key}", strong), run(" {action} ", muted)])
+  ui.styled_text(runs, wraps: false)
 }

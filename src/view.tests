@@ -1,16 +1,53 @@
-// A Session runs the view with no terminal.
-import ./room { Area, Furniture, Spot }
+import ./player { Player, left, right }
 
-test "the screen shows the furniture, the rugs and the crumbs" {
-  shown = Room {
-    furniture: [Furniture { kind: :sofa, area: Area { column: 0, row: 0, width: 4, height: 1 } }],
-    rugs: [Area { column: 5, row: 0, width: 2, height: 2 }],
-    crumbs: [Spot { column: 8, row: 0 }],
-    start: Spot { column: 6, row: 4 },
-    heading: :east,
-  }
+test "the vacuum roams by itself, and leaves a trail" {
+  var you = Player.new()
+  you.wait(26)
+  screen = you.screen()
+  expect screen.contains("Case 1: Fresh from the Shop") and screen.contains("step 27 of 120")
+  expect screen.contains("│ │ ░░░ ∴  ·  ∴ table  ·  ·  · ░░░░░░░░░│")
+  expect screen.contains("│ ╭───────────────────────────────────╮ │")
+  expect screen.contains("│[▼] ·  ·  ∴")
+}
 
-  var session = ui.Session.new((80, 24))
-  frame = session.render((edit provider) => with ui.View = edit provider { show(shown) })
-  expect frame.text().contains("│    sofa     · ░░░░░░ ·  ∴  ·  ·  ·  · │")
+test "a lamp lights on the step of the bump" {
+  var you = Player.new()
+  you.press(right.repeat(3))
+  expect you.screen().contains("○ bump")
+  you.press(right)
+  expect you.screen().contains("● bump")
+}
+
+test "space pauses, and the arrows step without passing either end" {
+  var you = Player.new()
+  you.wait(2)
+  you.press(" ")
+  you.wait(5)
+  expect you.screen().contains("step 3 of 120, paused")
+  you.press(left.repeat(5))
+  expect you.screen().contains("step 1 of")
+  you.press("e{right}")
+  expect you.screen().contains("step 120 of")
+}
+
+test "playing stops at the end, and space then starts again" {
+  var you = Player.new()
+  you.wait(130)
+  expect you.screen().contains("step 120 of 120, paused")
+  you.press(" ")
+  you.wait(1)
+  expect you.screen().contains("step 2 of 120 ")
+}
+
+test "a small window says so, and the game waits" {
+  var you = Player.new(size: (79, 24))
+  you.wait(3)
+  expect you.screen().contains("needs a window of 80 by 24") and you.state.study.now == 0
+  you.press("q")
+  expect you.session.has_quit()
+}
+
+test "a screen of any size can be drawn" (width: u8, height: u8) {
+  var you = Player.new(size: (Int(width), Int(height)))
+  expect you.screen().contains("Lamps") == (width >= 80 and height >= 24)
 }

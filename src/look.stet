@@ -1,0 +1,17 @@
+// The colors and small pieces of text that the views share.
+import extra/tui { Color, Run, Style }
+import ./senses { Lamp }
+
+pub const vacuum_color: Color = :numbered(87)
+
+pub const muted = Style { dim: true }
+pub const strong = Style { bold: true }
+
+pub table lamp_color(lamp: Lamp) -> Color {
+  :bump   => :numbered(209)
+  :rug    => :numbered(168)
+  :crumbs => :numbered(178)
+  :wall   => :numbered(75)
+}
+
+pub fn run(text: Str, style: Style = Style {}) -> Run { Run { text, style } }

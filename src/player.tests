@@ -1,0 +1,35 @@
+// Plays the game through its keys and its screen, with no terminal.
+import extra/term_ui as ui
+import ./game { Game }
+import ./view
+
+pub const right = "\x1b[C"
+pub const left = "\x1b[D"
+
+pub data Player { state: Game, session: ui.Session }
+
+// With seed 1, the first case's secret is to turn left at every bump.
+pub fn Player.new(seed: u32 = 1, number: Int = 1, size: (Int, Int) = (80, 24)) -> Player {
+  var player = Player { state: Game.new(seed, number), session: ui.Session.new(size) }
+  _ = player.screen()
+  player
+}
+
+pub fn Player.screen(edit self) -> Text {
+  frame =
+    @session.render((edit provider) => with ui.View = edit provider { view.show(edit @state) })
+  frame.text()
+}
+
+pub fn Player.press(edit self, keys: Str) {
+  @session.send_keys(keys, uses_alt: false)
+  _ = @screen()
+}
+
+// Lets the timers run this many times.
+pub fn Player.wait(edit self, ticks: Int) {
+  for _ in 0..ticks {
+    @session.advance(@session.next_timeout() else 1s)
+    _ = @screen()
+  }
+}

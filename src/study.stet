@@ -1,0 +1,29 @@
+// One room as the player studies it: the step that's on the screen, and how far they've watched.
+import ./robot { Boxes, StepIndex, last_step, no_boxes }
+import ./room { Room }
+
+pub type Study {
+  pub readonly name: Text,
+  pub readonly room: Room,
+  pub readonly boxes: Boxes = no_boxes,
+  pub readonly now: StepIndex = 0,
+  pub readonly watched: StepIndex = 0,
+}
+  claim @now <= @watched
+
+pub fn Study.new(name: Str, place: Room) -> Study { Study { name, room: place } }
+
+pub fn Study.is_at_end(self) -> Bool { @now == last_step }
+
+pub fn Study.go_to(edit self, step: StepIndex) {
+  @now = step
+  @watched = max(@watched, step)
+}
+
+pub fn Study.step_forward(edit self) {
+  if @now < last_step { @go_to(@now + 1) }
+}
+
+pub fn Study.step_back(edit self) {
+  if @now > 0 { @go_to(@now - 1) }
+}
