@@ -6,6 +6,7 @@ import ./look { muted, run, strong }
 import ./robot { last_step, step_count }
 import ./room_view
 import ./senses { Lamp, Senses }
+import ./tape_view
 
 const columns = 80
 const rows = 24
@@ -47,6 +48,7 @@ fn draw(state: Game) {
     ui.column(width: :fill, () => lamp_panel(state, vacuum[state.study.now].senses))
   })
 
+  tape_view.panel(state.study, vacuum)
   ui.label(" {state.puzzle.level().clue}")
   key_line([("space", "play/pause"), ("←→", "step"), ("s/e", "start/end"), ("q", "quit")])
 }

@@ -1,0 +1,71 @@
+// The tape: a column for each step that the player has watched, with the lamps that were lit and
+// the turn that followed. A lit lamp shows its count, so the robot's memory is on the tape too.
+import extra/term_ui as ui
+import extra/tui { Frame, Style }
+import ./habit { Turn }
+import ./look { muted }
+import ./robot { Step, Trail }
+import ./senses { Lamp }
+import ./study { Study }
+
+const label_width = 9
+const step_width = 2
+const visible_steps = 34
+
+// When the player steps back, this many later steps stay in view.
+const steps_ahead = 12
+
+const vacuum_row = Lamp.all.size
+
+table letter(turn: Turn) -> Str {
+  :left     => "L"
+  :right    => "R"
+  :around   => "U"
+  :straight => "·"
+}
+
+pub fn panel(shown: Study, vacuum: Trail) {
+  last = min(shown.now + steps_ahead, shown.watched)
+  first = max(last + 1 - visible_steps, 0)
+  end = min(first + visible_steps, shown.watched + 1)
+  ui.panel("Steps {first + 1} to {end}. L is left, R is right and U is reverse", () => {
+    ui.canvas(height: :fixed(vacuum_row + 1), (edit frame) => {
+      draw_labels(edit frame)
+      for at in first..end {
+        draw_step(edit frame, label_width + (at - first) * step_width, vacuum[at], at == shown.now)
+      }
+    })
+  })
+}
+
+fn draw_labels(edit frame: Frame) {
+  for row, lamp in Lamp.all {
+    frame.put(1, row, lamp.name, Style { color: look.lamp_color(lamp) })
+  }
+
+  frame.put(1, vacuum_row, "vacuum", Style { color: look.vacuum_color, bold: true })
+}
+
+fn draw_step(edit frame: Frame, column: Int, step: Step, is_now: Bool) {
+  for row, lamp in Lamp.all {
+    reading = step.senses.reading(lamp)
+    if reading.is_lit {
+      frame.put(column, row, "{reading.count}", Style {
+        color: look.lamp_color(lamp),
+        bold: true,
+        reverse: is_now,
+      })
+    } else if is_now {
+      frame.put(column, row, "│", Style {})
+    } else if step.turn is not :straight {
+      // This leads the eye from a turn up to its lamps.
+      frame.put(column, row, "┊", muted)
+    }
+  }
+
+  frame.put(column, vacuum_row, letter(step.turn), Style {
+    color: look.vacuum_color,
+    bold: true,
+    reverse: is_now,
+  })
+}
