@@ -1,10 +1,20 @@
 // The state of the interface, and what the player can do to it. It knows nothing about the screen.
+import ./guess { Guess, Menu }
 import ./level { CaseNumber }
 import ./puzzle { Puzzle }
 import ./robot { StepIndex, Trail }
 import ./study { Study }
 
-pub data Game { seed: u32, puzzle: Puzzle, study: Study, is_playing: Bool = true }
+pub type Mode = watching | picking(Menu)
+
+pub data Game {
+  seed: u32,
+  puzzle: Puzzle,
+  study: Study,
+  guess: Guess = Guess.new(),
+  mode: Mode = :watching,
+  is_playing: Bool = true,
+}
 
 pub fn Game.new(seed: u32, number: CaseNumber) -> Game {
   dealt = Puzzle.new(seed, number)
@@ -36,4 +46,16 @@ pub fn Game.step_forward(edit self) {
 pub fn Game.step_back(edit self) {
   @is_playing = false
   @study.step_back()
+}
+
+pub fn Game.open_menu(edit self) {
+  @is_playing = false
+  @mode = :picking(@guess.open_menu())
+}
+
+// The next slot is selected afterward, so that several habits can be entered in a row.
+pub fn Game.keep_habit(edit self, menu: Menu) {
+  @guess.set(menu.draft)
+  @guess.select_next()
+  @mode = :watching
 }

@@ -1,8 +1,12 @@
 // Plays the game through its keys and its screen, with no terminal.
 import extra/term_ui as ui
 import ./game { Game }
+import ./habit { Habit }
 import ./view
 
+pub const up = "\x1b[A"
+pub const down = "\x1b[B"
+pub const escape = "\x1b"
 pub const right = "\x1b[C"
 pub const left = "\x1b[D"
 
@@ -32,4 +36,11 @@ pub fn Player.wait(edit self, ticks: Int) {
     @session.advance(@session.next_timeout() else 1s)
     _ = @screen()
   }
+}
+
+// Picks a habit from the menu, into the empty slot that's selected.
+pub fn Player.add_habit(edit self, wanted: Habit) {
+  columns =
+    [Int(wanted.timing), Int(wanted.lamp), Int(wanted.turn)].map(moves => down.repeat(moves))
+  @press("\r{columns.join(right)}\r")
 }

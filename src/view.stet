@@ -2,6 +2,8 @@
 import extra/term_ui as ui
 import extra/tui { Run, Style }
 import ./game { Game }
+import ./guess { Menu }
+import ./habit_view
 import ./look { muted, run, strong }
 import ./robot { last_step, step_count }
 import ./room_view
@@ -32,6 +34,16 @@ pub fn show(edit state: Game) {
 }
 
 fn handle_keys(edit state: Game) {
+  match copy state.mode {
+    :watching => {
+      playback_keys(edit state)
+      guess_keys(edit state)
+    }
+    :picking(menu) => menu_keys(edit state, menu)
+  }
+}
+
+fn playback_keys(edit state: Game) {
   if state.is_playing and ui.every("step", step_time) { state.tick() }
   if ui.is_pressed(:char(' ')) { state.play_or_pause() }
   if ui.is_pressed(:left) { state.step_back() }
@@ -40,17 +52,55 @@ fn handle_keys(edit state: Game) {
   if ui.is_pressed(:char('e')) or ui.is_pressed(:end) { state.pause_at(last_step) }
 }
 
+fn guess_keys(edit state: Game) {
+  if ui.is_pressed(:up) { state.guess.select_previous() }
+  if ui.is_pressed(:down) { state.guess.select_next() }
+  if ui.is_pressed(:enter) { state.open_menu() }
+  if ui.is_pressed(:char('x')) { state.guess.remove() }
+  if ui.is_pressed(:char('u')) { state.guess.move_up() }
+}
+
+fn menu_keys(edit state: Game, menu: Menu) {
+  if ui.is_pressed(:left) { state.mode = :picking(menu.across(-1)) }
+  if ui.is_pressed(:right) { state.mode = :picking(menu.across(1)) }
+  if ui.is_pressed(:up) { state.mode = :picking(menu.down(-1)) }
+  if ui.is_pressed(:down) { state.mode = :picking(menu.down(1)) }
+  if ui.is_pressed(:enter) { state.keep_habit(menu) }
+  if ui.is_pressed(:escape) { state.mode = :watching }
+}
+
 fn draw(state: Game) {
   vacuum = state.vacuum_trail()
   title_line(state)
   ui.row(() => {
     room_view.panel(state.study, vacuum)
-    ui.column(width: :fill, () => lamp_panel(state, vacuum[state.study.now].senses))
+    ui.column(width: :fill, () => {
+      lamp_panel(state, vacuum[state.study.now].senses)
+      match state.mode {
+        :watching => habit_view.list_panel(state.guess)
+        :picking(menu) => habit_view.menu_panel(menu)
+      }
+    })
   })
 
   tape_view.panel(state.study, vacuum)
-  ui.label(" {state.puzzle.level().clue}")
-  key_line([("space", "play/pause"), ("←→", "step"), ("s/e", "start/end"), ("q", "quit")])
+  match state.mode {
+    :watching => {
+      ui.label(" {state.puzzle.level().clue}")
+      key_line([("space", "play/pause"), ("←→", "step"), ("s/e", "start/end")])
+      key_line([
+        ("↑↓", "select"),
+        ("enter", "pick habit"),
+        ("x", "delete"),
+        ("u", "move up"),
+        ("q", "quit"),
+      ])
+    }
+    :picking(menu) => {
+      habit_view.explain(menu)
+      key_line([("←→", "column"), ("↑↓", "choose"), ("enter", "keep"), ("esc", "cancel")])
+    }
+  }
 }
 
 fn title_line(state: Game) {

@@ -1,0 +1,74 @@
+// The panel that lists the player's habits, and the menu that takes its place.
+import extra/term_ui as ui
+import extra/tui { Run, Style }
+import ./guess { Guess, Menu, Part }
+import ./habit { Habit, Timing, Turn, max_habits }
+import ./look { muted, run, strong }
+import ./senses { Lamp }
+
+pub fn list_panel(guessed: Guess) {
+  ui.panel("Your habits: the first due decides", height: :fixed(max_habits + 3), () => {
+    for at, one in guessed.habits {
+      ui.styled_text([cursor(at == guessed.selected)] + habit_runs(one), wraps: false)
+    }
+
+    if guessed.habits.size < max_habits {
+      ui.styled_text([cursor(guessed.selected == guessed.habits.size), run("(add a habit)", muted)])
+    }
+
+    ui.spacer()
+    ui.label("   otherwise         → go straight", style: muted)
+  })
+}
+
+fn cursor(is_selected: Bool) -> Run {
+  run(if is_selected { " » " } else { "   " }, strong)
+}
+
+fn habit_runs(one: Habit) -> List<Run> {
+  [
+    run("{one.timing.words} "),
+    run(one.lamp.name.pad_end(17 - one.timing.words.size), Style {
+      color: look.lamp_color(one.lamp),
+      bold: true,
+    }),
+    run("→ {one.turn.words}"),
+  ]
+}
+
+pub fn menu_panel(menu: Menu) {
+  ui.panel(
+    "Pick a habit",
+    height: :fixed(max_habits + 3),
+    border_style: Style { color: look.ghost_color },
+    () => ui.row(() => {
+      menu_column(menu, :timing, Timing.all.map(timing => timing.words), Int(menu.draft.timing))
+      menu_column(menu, :lamp, Lamp.all.map(lamp => lamp.name), Int(menu.draft.lamp))
+      menu_column(menu, :turn, Turn.all.map(turn => turn.words), Int(menu.draft.turn))
+    }),
+  )
+}
+
+fn menu_column(menu: Menu, part: Part, choices: [Str], chosen: Int) {
+  ui.column(() => {
+    ui.label("  {part.title}", style: Style { ..muted, dim: menu.part != part })
+    for at, choice in choices {
+      if at == chosen {
+        ui.label(" »{choice} ", style: Style {
+          color: look.ghost_color,
+          bold: true,
+          reverse: menu.part == part,
+        })
+      } else {
+        ui.label("  {choice} ")
+      }
+    }
+  })
+}
+
+// Says in full what the menu's habit would do.
+pub fn explain(menu: Menu) {
+  Habit { timing, lamp, turn } = menu.draft
+  ui.label(" It {turn.told} {timing.meaning}.")
+  ui.label(" The {lamp.name} lamp is lit if {lamp.meaning}.")
+}
