@@ -1,8 +1,9 @@
 // The state of the interface, and what the player can do to it. It knows nothing about the screen.
 import ./guess { Guess, Menu }
+import ./habit { Habit }
 import ./level { CaseNumber }
 import ./puzzle { Puzzle }
-import ./robot { StepIndex, Trail }
+import ./robot { StepIndex, Trail, drive, first_disagreement }
 import ./study { Study }
 
 pub type Mode = watching | picking(Menu)
@@ -21,11 +22,46 @@ pub fn Game.new(seed: u32, number: CaseNumber) -> Game {
   Game { seed, puzzle: dealt, study: Study.new("Home", dealt.home) }
 }
 
-pub fn Game.vacuum_trail(self) -> Trail { @puzzle.vacuum_trail(@study) }
+// The two robots in the room that's being studied. There's no ghost until it has a habit, and no
+// mark until the player has watched as far as the first disagreement.
+pub data Runs { vacuum: Trail, ghost: Trail?, mark: StepIndex? }
+
+// These are worked out again for every frame, so they can't be out of date.
+pub fn Game.runs(self) -> Runs {
+  claim if result.ghost is some(ghost) {
+    match result.mark {
+      some(at) => robot.agree_before(result.vacuum, ghost, at)
+        and not robot.agree_before(result.vacuum, ghost, at + 1)
+      none => robot.agree_before(result.vacuum, ghost, @study.watched + 1)
+    }
+  } else {
+    result.mark is none
+  }
+
+  vacuum = @puzzle.vacuum_trail(@study)
+  habits = @ghost_habits()
+  if habits.is_empty() { return Runs { vacuum, ghost: none, mark: none } }
+
+  ghost = drive(@study.room, @study.boxes, habits)
+  mark = if first_disagreement(vacuum, ghost) is some(at) and at <= @study.watched {
+    some(at)
+  } else {
+    none
+  }
+
+  Runs { vacuum, ghost, mark }
+}
+
+// The ghost tries out the menu's habit before it's kept.
+fn Game.ghost_habits(self) -> List<Habit> {
+  var tried = copy @guess
+  if @mode is :picking(menu) { tried.set(menu.draft) }
+  tried.habits
+}
 
 pub fn Game.tick(edit self) {
   @study.step_forward()
-  if @study.is_at_end() { @is_playing = false }
+  if @study.is_at_end() or @runs().mark == @study.now { @is_playing = false }
 }
 
 pub fn Game.play_or_pause(edit self) {
@@ -36,6 +72,10 @@ pub fn Game.play_or_pause(edit self) {
 pub fn Game.pause_at(edit self, step: StepIndex) {
   @is_playing = false
   @study.go_to(step)
+}
+
+pub fn Game.go_to_mark(edit self) {
+  if @runs().mark is some(at) { @pause_at(at) }
 }
 
 pub fn Game.step_forward(edit self) {

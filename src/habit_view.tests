@@ -1,6 +1,5 @@
-import ./player { Player, down, escape, left, up }
+import ./player { Player, bump_left, down, escape, left, up }
 
-const bump_left = Habit { timing: :each_time, lamp: :bump, turn: :left }
 const rug_around = Habit { timing: :second, lamp: :rug, turn: :around }
 
 test "every habit can be picked from the menu, and is listed in full" {

@@ -7,6 +7,8 @@ pub const ghost_color: Color = :numbered(177)
 
 pub const muted = Style { dim: true }
 pub const strong = Style { bold: true }
+pub const wrong = Style { color: :numbered(203), bold: true }
+pub const correct = Style { color: :numbered(77), bold: true }
 
 pub table lamp_color(lamp: Lamp) -> Color {
   :bump   => :numbered(209)

@@ -10,6 +10,9 @@ pub const escape = "\x1b"
 pub const right = "\x1b[C"
 pub const left = "\x1b[D"
 
+pub const bump_left = Habit { timing: :each_time, lamp: :bump, turn: :left }
+pub const bump_right = Habit { ..bump_left, turn: :right }
+
 pub data Player { state: Game, session: ui.Session }
 
 // With seed 1, the first case's secret is to turn left at every bump.

@@ -1,8 +1,9 @@
 // Draws a room from above. Everything has a shape of its own, so colors aren't needed to read it.
 import extra/term_ui as ui
 import extra/tui { Color, Frame, Style }
+import ./game { Runs }
 import ./look
-import ./robot { Step, Trail }
+import ./robot { Step }
 import ./room { Furniture, Heading, Kind, Room, Spot, whole_floor }
 import ./study { Study }
 
@@ -11,6 +12,7 @@ const tile_width = 3
 // The trail goes back this many steps, and fades through these colors.
 const trail_length = 30
 const trail_colors: [Color; 3] = [:numbered(80), :numbered(37), :numbered(30)]
+const ghost_trail_length = 8
 
 const floor_color: Color = :numbered(234)
 const rug_color: Color = :numbered(52)
@@ -28,6 +30,13 @@ table vacuum_arrow(heading: Heading) -> Str {
   :east  => "►"
   :south => "▼"
   :west  => "◄"
+}
+
+table ghost_arrow(heading: Heading) -> Str {
+  :north => "△"
+  :east  => "▷"
+  :south => "▽"
+  :west  => "◁"
 }
 
 table trail_joint(north: Bool, east: Bool, south: Bool, west: Bool) -> Str {
@@ -49,16 +58,52 @@ table trail_joint(north: Bool, east: Bool, south: Bool, west: Bool) -> Str {
   false | false | false | false => " · "
 }
 
-pub fn panel(shown: Study, vacuum: Trail) {
+pub fn panel(shown: Study, runs: Runs) {
   ui.panel(shown.name, width: :fixed(room.columns * tile_width + 2), () => {
     ui.canvas(height: :fixed(room.rows), (edit frame) => {
-      step = vacuum[shown.now]
-      draw_room(edit frame, shown.room, step.crumbs_left)
-      draw_trail(edit frame, shown.room, vacuum[..shown.now + 1].last_items(trail_length))
-      style = Style { color: look.vacuum_color, background: floor_color, bold: true, reverse: true }
-      put_tile(edit frame, step.spot, "[{vacuum_arrow(step.heading)}]", style)
+      vacuum = runs.vacuum[shown.now]
+      draw_room(edit frame, shown.room, vacuum.crumbs_left)
+      draw_trail(edit frame, shown.room, runs.vacuum[..shown.now + 1].last_items(trail_length))
+      if runs.ghost is some(ghost) and runs.mark is some(mark) {
+        for at in max(mark, shown.now - ghost_trail_length)..shown.now {
+          put_on_floor(edit frame, shown.room, ghost[at].spot, " ∘ ", look.ghost_color)
+        }
+
+        put_tile(edit frame, ghost[mark].spot, " × ", solid(look.wrong.color))
+      }
+
+      draw_robots(
+        edit frame,
+        vacuum,
+        runs.ghost.map(ghost => ghost[shown.now]),
+        runs.mark == shown.now,
+      )
     })
   })
+}
+
+// When the two robots are on one tile, they share its three cells.
+fn draw_robots(edit frame: Frame, vacuum: Step, ghost_step: Step?, is_marked: Bool) {
+  (vacuum_style, ghost_style) = (solid(look.vacuum_color), solid(look.ghost_color))
+  arrow = vacuum_arrow(vacuum.heading)
+  put_tile(edit frame, vacuum.spot, "[{arrow}]", vacuum_style)
+
+  ghost = ghost_step else return
+  (column, row) = (vacuum.spot.column * tile_width, vacuum.spot.row)
+  if ghost.spot != vacuum.spot {
+    put_tile(edit frame, ghost.spot, "({ghost_arrow(ghost.heading)})", ghost_style)
+  } else if ghost.heading == vacuum.heading {
+    frame.put(column, row, "( )", ghost_style)
+    frame.put(column + 1, row, arrow, vacuum_style)
+  } else {
+    frame.put(column, row, "{arrow} ", vacuum_style)
+    if is_marked { frame.put(column + 1, row, "×", solid(look.wrong.color)) }
+    frame.put(column + 2, row, ghost_arrow(ghost.heading), ghost_style)
+  }
+}
+
+fn solid(color: Color) -> Style {
+  Style { color, background: floor_color, bold: true, reverse: true }
 }
 
 fn draw_trail(edit frame: Frame, shown: Room, steps: [Step]) {

@@ -2,9 +2,10 @@
 // the turn that followed. A lit lamp shows its count, so the robot's memory is on the tape too.
 import extra/term_ui as ui
 import extra/tui { Frame, Style }
+import ./game { Runs }
 import ./habit { Turn }
 import ./look { muted }
-import ./robot { Step, Trail }
+import ./robot { Step }
 import ./senses { Lamp }
 import ./study { Study }
 
@@ -16,6 +17,7 @@ const visible_steps = 34
 const steps_ahead = 12
 
 const vacuum_row = Lamp.all.size
+const ghost_row = vacuum_row + 1
 
 table letter(turn: Turn) -> Str {
   :left     => "L"
@@ -24,15 +26,17 @@ table letter(turn: Turn) -> Str {
   :straight => "·"
 }
 
-pub fn panel(shown: Study, vacuum: Trail) {
+pub fn panel(shown: Study, runs: Runs) {
   last = min(shown.now + steps_ahead, shown.watched)
   first = max(last + 1 - visible_steps, 0)
   end = min(first + visible_steps, shown.watched + 1)
   ui.panel("Steps {first + 1} to {end}. L is left, R is right and U is reverse", () => {
-    ui.canvas(height: :fixed(vacuum_row + 1), (edit frame) => {
+    ui.canvas(height: :fixed(ghost_row + 1), (edit frame) => {
       draw_labels(edit frame)
       for at in first..end {
-        draw_step(edit frame, label_width + (at - first) * step_width, vacuum[at], at == shown.now)
+        column = label_width + (at - first) * step_width
+        draw_step(edit frame, column, runs.vacuum[at], at == shown.now)
+        draw_ghost_turn(edit frame, column, runs, at)
       }
     })
   })
@@ -44,6 +48,7 @@ fn draw_labels(edit frame: Frame) {
   }
 
   frame.put(1, vacuum_row, "vacuum", Style { color: look.vacuum_color, bold: true })
+  frame.put(1, ghost_row, "ghost", Style { color: look.ghost_color, bold: true })
 }
 
 fn draw_step(edit frame: Frame, column: Int, step: Step, is_now: Bool) {
@@ -68,4 +73,17 @@ fn draw_step(edit frame: Frame, column: Int, step: Step, is_now: Bool) {
     bold: true,
     reverse: is_now,
   })
+}
+
+// The ghost's row ends at the mark, since after that its lamps aren't the ones above.
+fn draw_ghost_turn(edit frame: Frame, column: Int, runs: Runs, at: Int) {
+  ghost = runs.ghost else return
+  turn = letter(ghost[at].turn)
+  if runs.mark is some(mark) and at >= mark {
+    if at == mark {
+      frame.put(column, ghost_row, "{turn}×", Style { ..look.wrong, reverse: true })
+    }
+  } else {
+    frame.put(column, ghost_row, turn, Style { color: look.ghost_color, bold: true })
+  }
 }

@@ -1,7 +1,7 @@
 // What the screen shows, and what each key does.
 import extra/term_ui as ui
 import extra/tui { Run, Style }
-import ./game { Game }
+import ./game { Game, Runs }
 import ./guess { Menu }
 import ./habit_view
 import ./look { muted, run, strong }
@@ -50,6 +50,7 @@ fn playback_keys(edit state: Game) {
   if ui.is_pressed(:right) { state.step_forward() }
   if ui.is_pressed(:char('s')) or ui.is_pressed(:home) { state.pause_at(0) }
   if ui.is_pressed(:char('e')) or ui.is_pressed(:end) { state.pause_at(last_step) }
+  if ui.is_pressed(:char('d')) { state.go_to_mark() }
 }
 
 fn guess_keys(edit state: Game) {
@@ -70,12 +71,12 @@ fn menu_keys(edit state: Game, menu: Menu) {
 }
 
 fn draw(state: Game) {
-  vacuum = state.vacuum_trail()
+  runs = state.runs()
   title_line(state)
   ui.row(() => {
-    room_view.panel(state.study, vacuum)
+    room_view.panel(state.study, runs)
     ui.column(width: :fill, () => {
-      lamp_panel(state, vacuum[state.study.now].senses)
+      lamp_panel(state, runs.vacuum[state.study.now].senses)
       match state.mode {
         :watching => habit_view.list_panel(state.guess)
         :picking(menu) => habit_view.menu_panel(menu)
@@ -83,11 +84,17 @@ fn draw(state: Game) {
     })
   })
 
-  tape_view.panel(state.study, vacuum)
+  tape_view.panel(state.study, runs)
   match state.mode {
     :watching => {
       ui.label(" {state.puzzle.level().clue}")
-      key_line([("space", "play/pause"), ("←→", "step"), ("s/e", "start/end")])
+      ghost_line(state, runs)
+      key_line([
+        ("space", "play/pause"),
+        ("←→", "step"),
+        ("s/e", "start/end"),
+        ("d", "disagreement"),
+      ])
       key_line([
         ("↑↓", "select"),
         ("enter", "pick habit"),
@@ -121,6 +128,23 @@ fn lamp_panel(state: Game, sensed: Senses) {
 fn lamp_runs(lamp: Lamp, sensed: Senses) -> List<Run> {
   if not sensed.reading(lamp).is_lit { return [run(" ○ {lamp.name} ", muted)] }
   [run(" ● {lamp.name} ", Style { color: look.lamp_color(lamp), bold: true, reverse: true })]
+}
+
+fn ghost_line(state: Game, runs: Runs) {
+  ghost = runs.ghost else return ui.label(
+    " When you've spotted a habit, press Enter to give it to your ghost.",
+    style: muted,
+  )
+
+  if runs.mark is some(at) {
+    (actual, guessed) = (runs.vacuum[at].turn, ghost[at].turn)
+    ui.label(
+      " × At step {at + 1} the vacuum {actual.told}, but your ghost {guessed.told}.",
+      style: look.wrong,
+    )
+  } else {
+    ui.label(" Your ghost matches as far as step {state.study.watched + 1}.", style: look.correct)
+  }
 }
 
 fn key_line(keys: [(Str, Str)]) {

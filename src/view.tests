@@ -1,4 +1,4 @@
-import ./player { Player, left, right }
+import ./player { Player, bump_left, bump_right, down, escape, left, right }
 
 test "the vacuum roams by itself, and leaves a trail" {
   var you = Player.new()
@@ -50,4 +50,45 @@ test "a small window says so, and the game waits" {
 test "a screen of any size can be drawn" (width: u8, height: u8) {
   var you = Player.new(size: (Int(width), Int(height)))
   expect you.screen().contains("Lamps") == (width >= 80 and height >= 24)
+}
+
+test "a ghost with the right habit rides along with the vacuum" {
+  var you = Player.new()
+  you.add_habit(bump_left)
+  you.press("e")
+  expect you.screen().contains("Your ghost matches as far as step 120.")
+  expect not you.screen().contains("×")
+  you.press("s")
+  expect you.screen().contains("(►)")
+}
+
+test "playing pauses at the first disagreement, which is marked in the room and on the tape" {
+  var you = Player.new()
+  you.add_habit(bump_right)
+  expect not you.screen().contains("×")
+  you.press(" ")
+  you.wait(20)
+  screen = you.screen()
+  expect screen.contains("step 5 of 120, paused") and screen.contains("▲×▽│")
+  expect screen.contains("ghost   · · · · R×")
+  expect screen.contains("At step 5 the vacuum turns left, but your ghost turns right.")
+}
+
+test "the ghost goes its own way after the mark, and d goes back there" {
+  var you = Player.new()
+  you.add_habit(bump_right)
+  you.press(right.repeat(8))
+  expect you.screen().contains("(▽)") and you.screen().contains(" × │")
+  you.press("d")
+  expect you.screen().contains("step 5 of 120")
+}
+
+test "the ghost tries a habit while the menu is still open" {
+  var you = Player.new()
+  you.press("{right.repeat(8)}\r")
+  expect you.screen().contains("ghost   · · · · L · L · ·")
+  you.press("{left}{down}")
+  expect you.screen().contains("ghost   · · · · R×")
+  you.press(escape)
+  expect you.state.runs().ghost is none
 }
