@@ -4,9 +4,10 @@ import ./habit { Habit }
 import ./level { CaseNumber }
 import ./puzzle { Puzzle }
 import ./robot { StepIndex, Trail, drive, first_disagreement }
+import ./room { Spot }
 import ./study { Study }
 
-pub type Mode = watching | picking(Menu)
+pub type Mode = watching | picking(Menu) | aiming(Spot)
 
 pub data Game {
   seed: u32,
@@ -98,4 +99,27 @@ pub fn Game.keep_habit(edit self, menu: Menu) {
   @guess.set(menu.draft)
   @guess.select_next()
   @mode = :watching
+}
+
+// The box starts out over the tile that the vacuum is about to drive to.
+pub fn Game.pick_up_box(edit self) {
+  step = @puzzle.vacuum_trail(@study)[@study.now]
+  @is_playing = false
+  @mode = :aiming(step.spot.toward(step.heading) else step.spot)
+}
+
+// The player goes on aiming if the box can't go there.
+pub fn Game.drop_box(edit self, spot: Spot) {
+  if @puzzle.drop_box(edit @study, spot) { @resume() }
+}
+
+pub fn Game.remove_box(edit self) {
+  if @study.box() is none { return }
+  @study.set_box(none)
+  @resume()
+}
+
+fn Game.resume(edit self) {
+  @mode = :watching
+  @is_playing = true
 }

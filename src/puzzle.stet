@@ -4,7 +4,7 @@ import ./deal
 import ./habit { Habits }
 import ./level { CaseNumber, Level }
 import ./robot { Trail, drive }
-import ./room { Room }
+import ./room { Room, Spot }
 import ./study { Study }
 
 pub type Puzzle { pub readonly number: CaseNumber, pub readonly home: Room, secret: Habits }
@@ -19,3 +19,25 @@ pub fn Puzzle.new(seed: u32, number: CaseNumber) -> Puzzle {
 pub fn Puzzle.level(self) -> Level { Level.of_case(@number) }
 
 pub fn Puzzle.vacuum_trail(self, shown: Study) -> Trail { drive(shown.room, shown.boxes, @secret) }
+
+pub fn Puzzle.has_space_for_box(self, shown: Study, spot: Spot) -> Bool {
+  shown.room.is_open(spot) and @vacuum_trail(shown)[shown.now].spot != spot
+}
+
+// Drops the box on a tile, and returns false if the vacuum or furniture is there.
+pub fn Puzzle.drop_box(self, edit shown: Study, spot: Spot) -> Bool {
+  claim result == (shown.room.is_open(spot) and @vacuum_trail(old shown)[shown.now].spot != spot)
+  claim if result { shown.box() == spot } else { shown == old shown }
+
+  // The past is as it was, and the vacuum never shares the box's tile from then on.
+  claim every at in 0..=shown.now { @vacuum_trail(shown)[at] == @vacuum_trail(old shown)[at] }
+  claim if result {
+    every at in shown.now..robot.step_count { @vacuum_trail(shown)[at].spot != spot }
+  }
+
+  if not @has_space_for_box(shown, spot) { return false }
+  shown.set_box(spot)
+  proof robot.the_past_is_kept(shown.room, (old shown).boxes, shown.boxes, @secret, shown.now)
+  proof robot.the_box_is_solid(shown.room, shown.boxes, @secret, spot, shown.now, robot.last_step)
+  true
+}

@@ -190,6 +190,24 @@ pub proof fn the_past_is_kept(
   )
 }
 
+// A robot never gets onto the box's tile, for as long as the box stays there.
+pub proof fn the_box_is_solid(
+  place: Room,
+  boxes: Boxes,
+  habits: [Habit],
+  box: Spot,
+  first: StepIndex,
+  last: StepIndex,
+) {
+  require every at in first..last { boxes[at] == box }
+
+  claim if drive(place, boxes, habits)[first].spot != box {
+    every at in first..=last { drive(place, boxes, habits)[at].spot != box }
+  }
+
+  if last > first { the_box_is_solid(place, boxes, habits, box, first, last - 1) }
+}
+
 proof fn runs_agree(
   a: Trail,
   b: Trail,

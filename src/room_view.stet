@@ -16,6 +16,7 @@ const ghost_trail_length = 8
 
 const floor_color: Color = :numbered(234)
 const rug_color: Color = :numbered(52)
+const box_color: Color = :numbered(220)
 
 table furniture_color(kind: Kind) -> Color {
   :sofa or :bed              => :numbered(67)
@@ -58,7 +59,8 @@ table trail_joint(north: Bool, east: Bool, south: Bool, west: Bool) -> Str {
   false | false | false | false => " · "
 }
 
-pub fn panel(shown: Study, runs: Runs) {
+// `aim` is the tile that the player is holding the box over.
+pub fn panel(shown: Study, runs: Runs, aim: Spot?) {
   ui.panel(shown.name, width: :fixed(room.columns * tile_width + 2), () => {
     ui.canvas(height: :fixed(room.rows), (edit frame) => {
       vacuum = runs.vacuum[shown.now]
@@ -72,14 +74,21 @@ pub fn panel(shown: Study, runs: Runs) {
         put_tile(edit frame, ghost[mark].spot, " × ", solid(look.wrong.color))
       }
 
+      if shown.box() is some(spot) { put_tile(edit frame, spot, "BOX", solid(box_color)) }
       draw_robots(
         edit frame,
         vacuum,
         runs.ghost.map(ghost => ghost[shown.now]),
         runs.mark == shown.now,
       )
+      if aim is some(spot) { draw_aim(edit frame, spot) }
     })
   })
+}
+
+fn draw_aim(edit frame: Frame, spot: Spot) {
+  frame.put(spot.column * tile_width, spot.row, "»", solid(box_color))
+  frame.put(spot.column * tile_width + 2, spot.row, "«", solid(box_color))
 }
 
 // When the two robots are on one tile, they share its three cells.

@@ -1,6 +1,7 @@
-// One room as the player studies it: the step that's on the screen, and how far they've watched.
-import ./robot { Boxes, StepIndex, last_step, no_boxes }
-import ./room { Room }
+// One room as the player studies it: the step that's on the screen, how far they've watched, and
+// where they've put the box.
+import ./robot { Boxes, StepIndex, last_step, no_boxes, step_count }
+import ./room { Room, Spot }
 
 pub type Study {
   pub readonly name: Text,
@@ -26,4 +27,13 @@ pub fn Study.step_forward(edit self) {
 
 pub fn Study.step_back(edit self) {
   if @now > 0 { @go_to(@now - 1) }
+}
+
+pub fn Study.box(self) -> Spot? { @boxes[@now] }
+
+// Moves the box, or takes it away, for the rest of the run. What follows is then still to be
+// watched.
+pub fn Study.set_box(edit self, box: Spot?) {
+  for at in @now..step_count { @boxes[at] = box }
+  @watched = @now
 }

@@ -1,11 +1,12 @@
 // What the screen shows, and what each key does.
 import extra/term_ui as ui
-import extra/tui { Run, Style }
+import extra/tui { Key, Run, Style }
 import ./game { Game, Runs }
 import ./guess { Menu }
 import ./habit_view
 import ./look { muted, run, strong }
 import ./robot { last_step, step_count }
+import ./room { Heading, Spot }
 import ./room_view
 import ./senses { Lamp, Senses }
 import ./tape_view
@@ -40,6 +41,7 @@ fn handle_keys(edit state: Game) {
       guess_keys(edit state)
     }
     :picking(menu) => menu_keys(edit state, menu)
+    :aiming(spot) => box_keys(edit state, spot)
   }
 }
 
@@ -51,6 +53,7 @@ fn playback_keys(edit state: Game) {
   if ui.is_pressed(:char('s')) or ui.is_pressed(:home) { state.pause_at(0) }
   if ui.is_pressed(:char('e')) or ui.is_pressed(:end) { state.pause_at(last_step) }
   if ui.is_pressed(:char('d')) { state.go_to_mark() }
+  if ui.is_pressed(:char('b')) { state.pick_up_box() }
 }
 
 fn guess_keys(edit state: Game) {
@@ -70,15 +73,32 @@ fn menu_keys(edit state: Game, menu: Menu) {
   if ui.is_pressed(:escape) { state.mode = :watching }
 }
 
+table arrow_key(heading: Heading) -> Key {
+  :north => :up
+  :east  => :right
+  :south => :down
+  :west  => :left
+}
+
+fn box_keys(edit state: Game, spot: Spot) {
+  for heading in Heading.all {
+    if ui.is_pressed(arrow_key(heading)) { state.mode = :aiming(spot.toward(heading) else spot) }
+  }
+
+  if ui.is_pressed(:enter) or ui.is_pressed(:char('b')) { state.drop_box(spot) }
+  if ui.is_pressed(:char('x')) { state.remove_box() }
+  if ui.is_pressed(:escape) { state.mode = :watching }
+}
+
 fn draw(state: Game) {
   runs = state.runs()
   title_line(state)
   ui.row(() => {
-    room_view.panel(state.study, runs)
+    room_view.panel(state.study, runs, if state.mode is :aiming(spot) { spot } else { none })
     ui.column(width: :fill, () => {
       lamp_panel(state, runs.vacuum[state.study.now].senses)
       match state.mode {
-        :watching => habit_view.list_panel(state.guess)
+        :watching | :aiming(_) => habit_view.list_panel(state.guess)
         :picking(menu) => habit_view.menu_panel(menu)
       }
     })
@@ -94,6 +114,7 @@ fn draw(state: Game) {
         ("←→", "step"),
         ("s/e", "start/end"),
         ("d", "disagreement"),
+        ("b", "box"),
       ])
       key_line([
         ("↑↓", "select"),
@@ -106,6 +127,18 @@ fn draw(state: Game) {
     :picking(menu) => {
       habit_view.explain(menu)
       key_line([("←→", "column"), ("↑↓", "choose"), ("enter", "keep"), ("esc", "cancel")])
+    }
+    :aiming(spot) => {
+      ui.label(" Drop the box in the vacuum's way, or beside its path, and see what it does.")
+      is_free = state.puzzle.has_space_for_box(state.study, spot)
+      ui.label(if is_free { "" } else { " Something is already there." }, style: look.wrong)
+      removal: List<(Str, Str)> = if state.study.box() is none {
+        []
+      } else {
+        [("x", "take it away")]
+      }
+
+      key_line([("←↑↓→", "aim"), ("b/enter", "drop"), ("esc", "cancel")] + removal)
     }
   }
 }

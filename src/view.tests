@@ -1,4 +1,4 @@
-import ./player { Player, bump_left, bump_right, down, escape, left, right }
+import ./player { Player, bump_left, bump_right, down, escape, left, right, up }
 
 test "the vacuum roams by itself, and leaves a trail" {
   var you = Player.new()
@@ -91,4 +91,39 @@ test "the ghost tries a habit while the menu is still open" {
   expect you.screen().contains("ghost   · · · · R×")
   you.press(escape)
   expect you.state.runs().ghost is none
+}
+
+test "a box that's dropped in the vacuum's way is bumped on the next step" {
+  var you = Player.new()
+  you.press("{right}b")
+  expect you.screen().contains("[►]»·«")
+  you.press("b")
+  expect you.screen().contains("[►]BOX")
+  you.wait(1)
+  expect you.screen().contains("[▲]BOX") and you.screen().contains("● bump")
+}
+
+test "the ghost meets the box too" {
+  var you = Player.new()
+  you.add_habit(bump_left)
+  you.press("bbe")
+  expect you.screen().contains("Your ghost matches as far as step 120.")
+}
+
+test "the box can't be dropped on the vacuum or on furniture" {
+  var you = Player.new()
+  you.press("b{left.repeat(each(1, 4))}\r")
+  expect you.screen().contains("Something is already there.") and you.state.study.box() is none
+}
+
+test "the box isn't there before it was dropped, or after it's taken away" {
+  var you = Player.new()
+  you.press("e{left.repeat(117)}b{up.repeat(3)}\r")
+  expect you.screen().contains("BOX") and you.screen().contains("Steps 1 to 3.")
+  you.press(left)
+  expect not you.screen().contains("BOX")
+  you.press("{right.repeat(3)}bx")
+  expect not you.screen().contains("BOX")
+  you.press(left)
+  expect you.screen().contains("BOX")
 }
