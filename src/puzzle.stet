@@ -1,19 +1,36 @@
 // One case. Its secret is private to this module, so the screen can show only what the vacuum does.
-import random
+import random { Rng }
 import ./deal
-import ./habit { Habits }
+import ./habit { Habit, Habits }
+import ./judge { Verdict }
 import ./level { CaseNumber, Level }
 import ./robot { Trail, drive }
 import ./room { Room, Spot }
 import ./study { Study }
 
-pub type Puzzle { pub readonly number: CaseNumber, pub readonly home: Room, secret: Habits }
+pub const test_room_count = 3
+
+pub type Status = open | solved
+
+pub type Puzzle {
+  pub readonly number: CaseNumber,
+  pub readonly home: Room,
+  pub readonly status: Status = :open,
+  pub readonly tests_taken: Size = 0,
+  // Being a `Habits`, it fits in the player's slots.
+  secret: Habits,
+  // Every room that has been dealt in this case.
+  rooms: List<Room>,
+  rng: Rng,
+}
+  claim @rooms.has(@home)
 
 // A seed and a number always give the same case.
 pub fn Puzzle.new(seed: u32, number: CaseNumber) -> Puzzle {
   var rng = random.stream(seed, number)
   secret = deal.random_secret(edit rng, Level.of_case(number))
-  Puzzle { number, home: deal.fresh_room(edit rng, secret, []), secret }
+  home = deal.fresh_room(edit rng, secret, [])
+  Puzzle { number, home, secret, rooms: [home], rng }
 }
 
 pub fn Puzzle.level(self) -> Level { Level.of_case(@number) }
@@ -40,4 +57,33 @@ pub fn Puzzle.drop_box(self, edit shown: Study, spot: Spot) -> Bool {
   proof robot.the_past_is_kept(shown.room, (old shown).boxes, shown.boxes, @secret, shown.now)
   proof robot.the_box_is_solid(shown.room, shown.boxes, @secret, spot, shown.now, robot.last_step)
   true
+}
+
+pub data Trial { rooms: List<Room>, verdict: Verdict }
+
+// Tests a guess in rooms that are new to this case. They're dealt without looking at the guess.
+pub fn Puzzle.take_test(edit self, guess: [Habit]) -> Trial {
+  claim result.rooms.size == test_room_count and @rooms == old @rooms + result.rooms
+  claim every at, place in result.rooms {
+    not (old @rooms).has(place) and not result.rooms[..at].has(place) and deal.suits(place, @secret)
+  }
+
+  claim @secret == old @secret and result.verdict == judge.verdict(result.rooms, @secret, guess)
+  claim @status == if result.verdict is :passed { :solved } else { old @status }
+
+  for _ in 0..test_room_count {
+    place = deal.fresh_room(edit @rng, @secret, @rooms)
+    @rooms.push(place)
+  }
+
+  rooms = copy @rooms.last_items(test_room_count)
+  verdict = judge.verdict(rooms, @secret, guess)
+  @tests_taken += 1
+  if verdict is :passed { @status = :solved }
+  Trial { rooms, verdict }
+}
+
+// Returns the secret, once the case is over.
+pub fn Puzzle.answer(self) -> Habits? {
+  if @status is :open { none } else { @secret }
 }
