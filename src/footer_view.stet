@@ -1,0 +1,54 @@
+// The bottom of the screen: two lines on how things stand, and then the keys that work now.
+import extra/term_ui as ui
+import ./game { Game, Runs }
+import ./habit_view
+import ./look { muted, run, strong }
+
+pub fn draw(state: Game, runs: Runs) {
+  match state.mode {
+    :watching => {
+      ui.label(" {state.puzzle.level().clue}")
+      ghost_line(state, runs)
+      key_line(["space play/pause", "←→ step", "s/e start/end", "d disagreement", "b box"])
+      key_line(["↑↓ select", "enter pick habit", "x delete", "u move up", "q quit"])
+    }
+    :picking(menu) => {
+      habit_view.explain(menu)
+      key_line(["←→ column", "↑↓ choose", "enter keep", "esc cancel"])
+    }
+    :aiming(spot) => {
+      ui.label(" Drop the box in the vacuum's way, or beside its path, and see what it does.")
+      is_free = state.puzzle.has_space_for_box(state.study, spot)
+      ui.label(if is_free { "" } else { " Something is already there." }, style: look.wrong)
+      key_line(["←↑↓→ aim", "b/enter drop", "esc cancel"])
+      if state.study.box() is not none { key_line(["x take the box away"]) }
+    }
+  }
+}
+
+fn ghost_line(state: Game, runs: Runs) {
+  ghost = runs.ghost else return ui.label(
+    " When you've spotted a habit, press Enter to give it to your ghost.",
+    style: muted,
+  )
+
+  if runs.mark is some(at) {
+    (actual, guessed) = (runs.vacuum[at].turn, ghost[at].turn)
+    ui.label(
+      " × At step {at + 1} the vacuum {actual.told}, but your ghost {guessed.told}.",
+      style: look.wrong,
+    )
+  } else {
+    ui.label(" Your ghost matches as far as step {state.study.watched + 1}.", style: look.correct)
+  }
+}
+
+// The first word of each hint is its key.
+fn key_line(hints: [Str]) {
+  runs = hints.flat_map(hint => {
+    at = hint.find_or_end(' ')
+    [run(" {hint[..at]}", strong), run("{hint[at..]} ", muted)]
+  })
+
+  ui.styled_text(runs, wraps: false)
+}

@@ -1,0 +1,65 @@
+// What each key and timer does.
+import extra/term_ui as ui
+import extra/tui { Key }
+import ./game { Game }
+import ./guess { Menu }
+import ./robot { last_step }
+import ./room { Heading, Spot }
+
+const step_time = 280ms
+
+pub fn handle(edit state: Game) {
+  match copy state.mode {
+    :watching => {
+      playback_keys(edit state)
+      guess_keys(edit state)
+    }
+    :picking(menu) => menu_keys(edit state, menu)
+    :aiming(spot) => box_keys(edit state, spot)
+  }
+}
+
+fn playback_keys(edit state: Game) {
+  if state.is_playing and ui.every("step", step_time) { state.tick() }
+  if ui.is_pressed(:char(' ')) { state.play_or_pause() }
+  if ui.is_pressed(:left) { state.step_back() }
+  if ui.is_pressed(:right) { state.step_forward() }
+  if ui.is_pressed(:char('s')) or ui.is_pressed(:home) { state.pause_at(0) }
+  if ui.is_pressed(:char('e')) or ui.is_pressed(:end) { state.pause_at(last_step) }
+  if ui.is_pressed(:char('d')) { state.go_to_mark() }
+  if ui.is_pressed(:char('b')) { state.pick_up_box() }
+}
+
+fn guess_keys(edit state: Game) {
+  if ui.is_pressed(:up) { state.guess.select_previous() }
+  if ui.is_pressed(:down) { state.guess.select_next() }
+  if ui.is_pressed(:enter) { state.open_menu() }
+  if ui.is_pressed(:char('x')) { state.guess.remove() }
+  if ui.is_pressed(:char('u')) { state.guess.move_up() }
+}
+
+fn menu_keys(edit state: Game, menu: Menu) {
+  if ui.is_pressed(:left) { state.mode = :picking(menu.across(-1)) }
+  if ui.is_pressed(:right) { state.mode = :picking(menu.across(1)) }
+  if ui.is_pressed(:up) { state.mode = :picking(menu.down(-1)) }
+  if ui.is_pressed(:down) { state.mode = :picking(menu.down(1)) }
+  if ui.is_pressed(:enter) { state.keep_habit(menu) }
+  if ui.is_pressed(:escape) { state.mode = :watching }
+}
+
+table arrow_key(heading: Heading) -> Key {
+  :north => :up
+  :east  => :right
+  :south => :down
+  :west  => :left
+}
+
+fn box_keys(edit state: Game, spot: Spot) {
+  for heading in Heading.all {
+    if ui.is_pressed(arrow_key(heading)) { state.mode = :aiming(spot.toward(heading) else spot) }
+  }
+
+  if ui.is_pressed(:enter) or ui.is_pressed(:char('b')) { state.drop_box(spot) }
+  if ui.is_pressed(:char('x')) { state.remove_box() }
+  if ui.is_pressed(:escape) { state.mode = :watching }
+}
