@@ -3,14 +3,15 @@ import extra/term_ui as ui
 import ./game { Game, Runs }
 import ./habit_view
 import ./look { muted, run, strong }
+import ./puzzle { test_room_count }
 
 pub fn draw(state: Game, runs: Runs) {
   match state.mode {
     :watching => {
       ui.label(" {state.puzzle.level().clue}")
       ghost_line(state, runs)
-      key_line(["space play/pause", "←→ step", "s/e start/end", "d disagreement", "b box"])
-      key_line(["↑↓ select", "enter pick habit", "x delete", "u move up", "q quit"])
+      key_line(playback_hints(state, runs) + ["b box"])
+      key_line(guess_hints(state) + ["q quit"])
     }
     :picking(menu) => {
       habit_view.explain(menu)
@@ -23,7 +24,47 @@ pub fn draw(state: Game, runs: Runs) {
       key_line(["←↑↓→ aim", "b/enter drop", "esc cancel"])
       if state.study.box() is not none { key_line(["x take the box away"]) }
     }
+    :testing(_, at) => {
+      ui.label(
+        " Your ghost has to match every step in {test_room_count} rooms that you haven't seen."
+      )
+      ui.styled_text([run(" Room passed. ".repeat(at), look.correct), run(" Testing…")])
+      key_line(["enter skip to the result"])
+    }
+    :test_failed => {
+      ui.label(
+        " Not yet! This room is now yours to study, and the next test will have new ones.",
+        style: strong,
+      )
+      ghost_line(state, runs)
+      key_line(["enter back to work"])
+    }
+    :case_closed => {
+      ui.label(
+        " Solved! Your ghost matched every step in all {test_room_count} rooms.",
+        style: look.correct,
+      )
+      ui.label(" It took you {state.puzzle.tests_taken.with_noun("test", "tests")}.")
+      key_line(playback_hints(state, runs))
+      key_line(["n next case", "q quit"])
+    }
   }
+}
+
+fn playback_hints(state: Game, runs: Runs) -> List<Str> {
+  var hints: List<Str> = [
+    if state.is_playing { "space pause" } else { "space play " },
+    "←→ step",
+    "s/e start/end",
+  ]
+  if runs.mark is not none { hints.push("d go to ×") }
+  if not state.shelved.is_empty() { hints.push("tab next room") }
+  hints
+}
+
+fn guess_hints(state: Game) -> List<Str> {
+  if not state.has_ghost() { return ["enter pick a habit"] }
+  ["↑↓ select", "enter pick", "x delete", "u move up", "t test"]
 }
 
 fn ghost_line(state: Game, runs: Runs) {

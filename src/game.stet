@@ -2,17 +2,25 @@
 import ./guess { Guess, Menu }
 import ./habit { Habit }
 import ./level { CaseNumber }
-import ./puzzle { Puzzle }
-import ./robot { StepIndex, Trail, drive, first_disagreement }
+import ./puzzle { Puzzle, Trial, test_room_count }
+import ./robot { StepIndex, Trail, drive, first_disagreement, last_step }
 import ./room { Spot }
 import ./study { Study }
 
-pub type Mode = watching | picking(Menu) | aiming(Spot)
+pub type Mode =
+  | watching
+  | picking(Menu)
+  | aiming(Spot)
+  | testing(Trial, room: Size)  // The verdict is in, and the robots are acting it out.
+  | test_failed
+  | case_closed
 
 pub data Game {
   seed: u32,
   puzzle: Puzzle,
   study: Study,
+  // The player's other rooms: their home, and each one where a test failed.
+  shelved: List<Study> = [],
   guess: Guess = Guess.new(),
   mode: Mode = :watching,
   is_playing: Bool = true,
@@ -123,3 +131,51 @@ fn Game.resume(edit self) {
   @mode = :watching
   @is_playing = true
 }
+
+pub fn Game.next_room(edit self) {
+  @shelved.push(@study)
+  @study = @shelved.remove(0)
+  @is_playing = false
+}
+
+pub fn Game.has_ghost(self) -> Bool { not @guess.habits.is_empty() }
+
+pub fn Game.start_test(edit self) {
+  trial = @puzzle.take_test(@guess.habits)
+  @shelved.push(@study)
+  @enter_test_room(trial, 0)
+}
+
+fn Game.enter_test_room(edit self, trial: Trial, at: Size) {
+  @study =
+    Study.new("Test {@puzzle.tests_taken}, room {at + 1} of {test_room_count}", trial.rooms[at])
+  @mode = :testing(trial, at)
+  @is_playing = true
+}
+
+pub fn Game.tick_test(edit self, trial: Trial, at: Size) {
+  if (at, @study.now) == end_of(trial) {
+    @finish_test(trial)
+  } else if @study.is_at_end() {
+    @enter_test_room(trial, at + 1)
+  } else {
+    @study.step_forward()
+  }
+}
+
+pub fn Game.finish_test(edit self, trial: Trial) {
+  (at, step) = end_of(trial)
+  @enter_test_room(trial, at)
+  @pause_at(step)
+  @mode = if trial.verdict is :passed { :case_closed } else { :test_failed }
+}
+
+// Returns the room and the step at which a test stops.
+fn end_of(trial: Trial) -> (Size, StepIndex) {
+  match trial.verdict {
+    :passed => (test_room_count - 1, last_step)
+    :failed(at, step) => (at, step)
+  }
+}
+
+pub fn Game.next_case(edit self) { self = Game.new(@seed, @puzzle.number + 1) }

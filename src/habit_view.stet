@@ -6,20 +6,24 @@ import ./habit { Habit, Timing, Turn, max_habits }
 import ./look { muted, run, strong }
 import ./senses { Lamp }
 
-pub fn list_panel(guessed: Guess) {
+pub fn list_panel(guessed: Guess, is_editable: Bool) {
   ui.panel("Your habits: the first due decides", height: :fixed(max_habits + 3), () => {
     for at, one in guessed.habits {
-      ui.styled_text([cursor(at == guessed.selected)] + habit_runs(one), wraps: false)
+      ui.styled_text(
+        [cursor(is_editable and at == guessed.selected)] + habit_runs(one),
+        wraps: false,
+      )
     }
 
-    if guessed.habits.size < max_habits {
+    if is_editable and guessed.habits.size < max_habits {
       ui.styled_text([cursor(guessed.selected == guessed.habits.size), run("(add a habit)", muted)])
     }
 
-    ui.spacer()
-    ui.label("   otherwise         → go straight", style: muted)
+    otherwise_line()
   })
 }
+
+fn otherwise_line() { ui.label("   otherwise         → go straight", style: muted) }
 
 fn cursor(is_selected: Bool) -> Run {
   run(if is_selected { " » " } else { "   " }, strong)
@@ -71,4 +75,19 @@ pub fn explain(menu: Menu) {
   Habit { timing, lamp, turn } = menu.draft
   ui.label(" It {turn.told} {timing.meaning}.")
   ui.label(" The {lamp.name} lamp is lit if {lamp.meaning}.")
+}
+
+pub fn answer_panel(secret: [Habit]) {
+  ui.panel(
+    "What the vacuum was thinking",
+    height: :fixed(max_habits + 3),
+    border_style: Style { color: look.vacuum_color },
+    () => {
+      for one in secret {
+        ui.styled_text([cursor(false)] + habit_runs(one), wraps: false)
+      }
+
+      otherwise_line()
+    },
+  )
 }

@@ -7,15 +7,27 @@ import ./robot { last_step }
 import ./room { Heading, Spot }
 
 const step_time = 280ms
+const test_step_time = 30ms
 
 pub fn handle(edit state: Game) {
   match copy state.mode {
     :watching => {
       playback_keys(edit state)
       guess_keys(edit state)
+      if ui.is_pressed(:char('b')) { state.pick_up_box() }
+      if state.has_ghost() and ui.is_pressed(:char('t')) { state.start_test() }
     }
     :picking(menu) => menu_keys(edit state, menu)
     :aiming(spot) => box_keys(edit state, spot)
+    :testing(trial, at) => {
+      if ui.every("test", test_step_time) { state.tick_test(trial, at) }
+      if ui.is_pressed(:enter) { state.finish_test(trial) }
+    }
+    :test_failed => if ui.is_pressed(:enter) or ui.is_pressed(:escape) { state.mode = :watching }
+    :case_closed => {
+      playback_keys(edit state)
+      if ui.is_pressed(:char('n')) { state.next_case() }
+    }
   }
 }
 
@@ -27,7 +39,7 @@ fn playback_keys(edit state: Game) {
   if ui.is_pressed(:char('s')) or ui.is_pressed(:home) { state.pause_at(0) }
   if ui.is_pressed(:char('e')) or ui.is_pressed(:end) { state.pause_at(last_step) }
   if ui.is_pressed(:char('d')) { state.go_to_mark() }
-  if ui.is_pressed(:char('b')) { state.pick_up_box() }
+  if ui.is_pressed(:tab) { state.next_room() }
 }
 
 fn guess_keys(edit state: Game) {

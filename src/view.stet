@@ -40,14 +40,20 @@ fn draw(state: Game) {
     room_view.panel(state.study, runs, if state.mode is :aiming(spot) { spot } else { none })
     ui.column(width: :fill, () => {
       lamp_panel(state, runs.vacuum[state.study.now].senses)
-      match state.mode {
-        :watching | :aiming(_) => habit_view.list_panel(state.guess)
-        :picking(menu) => habit_view.menu_panel(menu)
+      if state.mode is :picking(menu) {
+        habit_view.menu_panel(menu)
+      } else {
+        habit_view.list_panel(state.guess, is_editable: state.mode is :watching)
       }
     })
   })
 
-  tape_view.panel(state.study, runs)
+  if state.mode is :case_closed and state.puzzle.answer() is some(secret) {
+    habit_view.answer_panel(secret)
+  } else {
+    tape_view.panel(state.study, runs)
+  }
+
   footer_view.draw(state, runs)
 }
 

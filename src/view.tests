@@ -127,3 +127,56 @@ test "the box isn't there before it was dropped, or after it's taken away" {
   you.press(left)
   expect you.screen().contains("BOX")
 }
+
+test "a matching ghost crosses three rooms, wins, and the secret is shown" {
+  var you = Player.new()
+  you.add_habit(bump_left)
+  you.press("t")
+  for number in 1..=3 {
+    expect you.screen().contains("Test 1, room {number} of 3")
+    you.wait(119)
+    expect not you.screen().contains("Solved") and not you.screen().contains("was thinking")
+    you.wait(1)
+  }
+
+  expect you.screen().contains("Solved!") and you.screen().contains("It took you 1 test.")
+  expect you.screen().contains("│   every bump        → turn left      ")
+  you.press("n")
+  expect you.screen().contains("Case 2:") and you.state.guess.habits.is_empty()
+}
+
+test "a failed test stops at the mark, whether it's watched or skipped" {
+  var you = Player.new()
+  you.add_habit(bump_right)
+  you.press("t")
+  if each(true, false) { you.press("\r") } else { you.wait(120) }
+  expect you.screen().contains("Not yet!") and you.state.runs().mark == you.state.study.now
+  expect you.screen().contains("the vacuum turns left, but your ghost turns right")
+}
+
+test "the room of a failed test can be studied, and the next test has other rooms" {
+  var you = Player.new()
+  you.add_habit(bump_right)
+  you.press("t\r\r")
+  failed_in = copy you.state.study.room
+  you.press("\t")
+  expect you.screen().contains("╭ Home")
+  you.press("\t")
+  expect you.screen().contains("╭ Test 1, room 1 of 3")
+
+  you.press("{up}x")
+  you.add_habit(bump_left)
+  you.press("t")
+  expect you.state.study.room != failed_in
+  you.press("\r")
+  expect you.screen().contains("It took you 2 tests.")
+}
+
+test "there's no test without a ghost, and the habits can't change during one" {
+  var you = Player.new()
+  you.press("t")
+  expect you.state.puzzle.tests_taken == 0
+  you.add_habit(bump_left)
+  you.press("{up}txb")
+  expect you.state.guess.habits == [bump_left] and you.state.mode is :testing(_, _)
+}
