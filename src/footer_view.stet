@@ -11,7 +11,7 @@ pub fn draw(state: Game, runs: Runs) {
       ui.label(" {state.puzzle.level().clue}")
       ghost_line(state, runs)
       key_line(playback_hints(state, runs) + ["b box"])
-      key_line(guess_hints(state) + ["q quit"])
+      key_line(guess_hints(state) + ["g give up", "q quit"])
     }
     :picking(menu) => {
       habit_view.explain(menu)
@@ -39,15 +39,29 @@ pub fn draw(state: Game, runs: Runs) {
       ghost_line(state, runs)
       key_line(["enter back to work"])
     }
+    :giving_up => {
+      ui.label(" Give up on this case, and see what the vacuum was thinking?", style: strong)
+      ui.label("")
+      key_line(["y give up", "n keep trying"])
+    }
     :case_closed => {
-      ui.label(
-        " Solved! Your ghost matched every step in all {test_room_count} rooms.",
-        style: look.correct,
-      )
-      ui.label(" It took you {state.puzzle.tests_taken.with_noun("test", "tests")}.")
+      outcome_lines(state, runs)
       key_line(playback_hints(state, runs))
       key_line(["n next case", "q quit"])
     }
+  }
+}
+
+fn outcome_lines(state: Game, runs: Runs) {
+  if state.puzzle.status is :solved {
+    ui.label(
+      " Solved! Your ghost matched every step in all {test_room_count} rooms.",
+      style: look.correct,
+    )
+    ui.label(" It took you {state.puzzle.tests_taken.with_noun("test", "tests")}.")
+  } else {
+    ui.label(" The vacuum wins this one. Play the run again to see its habits at work.")
+    if state.has_ghost() { ghost_line(state, runs) } else { ui.label("") }
   }
 }
 

@@ -13,6 +13,7 @@ pub type Mode =
   | aiming(Spot)
   | testing(Trial, room: Size)  // The verdict is in, and the robots are acting it out.
   | test_failed
+  | giving_up
   | case_closed
 
 pub data Game {
@@ -176,6 +177,11 @@ fn end_of(trial: Trial) -> (Size, StepIndex) {
     :passed => (test_room_count - 1, last_step)
     :failed(at, step) => (at, step)
   }
+}
+
+pub fn Game.give_up(edit self) {
+  @puzzle.give_up()
+  @mode = :case_closed
 }
 
 pub fn Game.next_case(edit self) { self = Game.new(@seed, @puzzle.number + 1) }

@@ -16,6 +16,7 @@ pub fn handle(edit state: Game) {
       guess_keys(edit state)
       if ui.is_pressed(:char('b')) { state.pick_up_box() }
       if state.has_ghost() and ui.is_pressed(:char('t')) { state.start_test() }
+      if ui.is_pressed(:char('g')) { state.mode = :giving_up }
     }
     :picking(menu) => menu_keys(edit state, menu)
     :aiming(spot) => box_keys(edit state, spot)
@@ -24,6 +25,10 @@ pub fn handle(edit state: Game) {
       if ui.is_pressed(:enter) { state.finish_test(trial) }
     }
     :test_failed => if ui.is_pressed(:enter) or ui.is_pressed(:escape) { state.mode = :watching }
+    :giving_up => {
+      if ui.is_pressed(:char('y')) { state.give_up() }
+      if ui.is_pressed(:char('n')) or ui.is_pressed(:escape) { state.mode = :watching }
+    }
     :case_closed => {
       playback_keys(edit state)
       if ui.is_pressed(:char('n')) { state.next_case() }

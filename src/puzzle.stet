@@ -10,7 +10,7 @@ import ./study { Study }
 
 pub const test_room_count = 3
 
-pub type Status = open | solved
+pub type Status = open | solved | given_up
 
 pub type Puzzle {
   pub readonly number: CaseNumber,
@@ -82,6 +82,8 @@ pub fn Puzzle.take_test(edit self, guess: [Habit]) -> Trial {
   if verdict is :passed { @status = :solved }
   Trial { rooms, verdict }
 }
+
+pub fn Puzzle.give_up(edit self) { @status = :given_up }
 
 // Returns the secret, once the case is over.
 pub fn Puzzle.answer(self) -> Habits? {

@@ -180,3 +180,13 @@ test "there's no test without a ghost, and the habits can't change during one" {
   you.press("{up}txb")
   expect you.state.guess.habits == [bump_left] and you.state.mode is :testing(_, _)
 }
+
+test "giving up asks first, and then shows the secret without a win" {
+  var you = Player.new()
+  you.press("gn")
+  expect not you.screen().contains("every bump") and you.state.puzzle.status == :open
+  you.press("gy")
+  expect you.screen().contains("every bump") and not you.screen().contains("Solved")
+  you.press("n")
+  expect you.screen().contains("Case 2:")
+}
