@@ -7,11 +7,12 @@ import ./puzzle { test_room_count }
 
 pub fn draw(state: Game, runs: Runs) {
   match state.mode {
+    :reading_help => key_line(["enter play", "q quit"])
     :watching => {
       ui.label(" {state.puzzle.level().clue}")
       ghost_line(state, runs)
       key_line(playback_hints(state, runs) + ["b box"])
-      key_line(guess_hints(state) + ["g give up", "q quit"])
+      key_line(guess_hints(state) + ["g give up", "? help", "q quit"])
     }
     :picking(menu) => {
       habit_view.explain(menu)
@@ -78,7 +79,7 @@ fn playback_hints(state: Game, runs: Runs) -> List<Str> {
 
 fn guess_hints(state: Game) -> List<Str> {
   if not state.has_ghost() { return ["enter pick a habit"] }
-  ["↑↓ select", "enter pick", "x delete", "u move up", "t test"]
+  ["↑↓ select", "enter edit", "x erase", "u raise", "t test"]
 }
 
 fn ghost_line(state: Game, runs: Runs) {

@@ -8,6 +8,7 @@ import ./room { Spot }
 import ./study { Study }
 
 pub type Mode =
+  | reading_help
   | watching
   | picking(Menu)
   | aiming(Spot)

@@ -8,15 +8,22 @@ import ./room { Heading, Spot }
 
 const step_time = 280ms
 const test_step_time = 30ms
+const keys_that_close_help: [Key; 4] = [:enter, :escape, :char(' '), :char('?')]
 
 pub fn handle(edit state: Game) {
   match copy state.mode {
+    :reading_help => {
+      for key in keys_that_close_help {
+        if ui.is_pressed(key) { state.mode = :watching }
+      }
+    }
     :watching => {
       playback_keys(edit state)
       guess_keys(edit state)
       if ui.is_pressed(:char('b')) { state.pick_up_box() }
       if state.has_ghost() and ui.is_pressed(:char('t')) { state.start_test() }
       if ui.is_pressed(:char('g')) { state.mode = :giving_up }
+      if ui.is_pressed(:char('?')) { state.mode = :reading_help }
     }
     :picking(menu) => menu_keys(edit state, menu)
     :aiming(spot) => box_keys(edit state, spot)

@@ -40,10 +40,12 @@ fn main() -> u8 {
   options = cli.read<Options>("vacuum") catch e { return cli.report(e) }
   seed = options.seed else u32(Random.below(1_000_000))
   var state = Game.new(seed, options.first_case)
+  state.mode = :reading_help
   ending = run_on_screen(edit state) catch e {
     return io.report(1, "vacuum: can't use the terminal: {e}")
   }
 
+  Console.print("To come back to this case: vacuum --seed {seed} --case {state.puzzle.number}")
   match ending {
     :quit => 0
     :interrupted => 130  // as a shell reports Ctrl-C

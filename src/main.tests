@@ -18,6 +18,20 @@ test "q quits, and the terminal is put back" {
   expect Stdout.out.contains("Vacuum")
 }
 
+test "the game opens on its help, and says how to come back to the case that was reached" {
+  run_as_written()
+  Env.arguments = ["--seed", "42", "--case", "3"]
+  Stdin.after(1s, "\rgynq")
+  expect main() == 0 and Stdout.out.contains("How")
+  expect Stdout.out.contains("vacuum --seed 42 --case 4")
+}
+
+test "a case or a seed that's out of range is refused" {
+  Env.arguments =
+    each(["--case", "0"], ["--seed", "-1"], ["--seed", "4294967296"]).map(word => "{word}")
+  expect main() == 2
+}
+
 test "Ctrl-C isn't a success" {
   run_as_written()
   Stdin.after(1s, "\x03")

@@ -2,8 +2,9 @@
 import extra/term_ui as ui
 import extra/tui { Run, Style }
 import ./footer_view
-import ./game { Game }
+import ./game { Game, Runs }
 import ./habit_view
+import ./help_view
 import ./keys
 import ./look { muted, run, strong }
 import ./robot { step_count }
@@ -36,6 +37,11 @@ pub fn show(edit state: Game) {
 fn draw(state: Game) {
   runs = state.runs()
   title_line(state)
+  if state.mode is :reading_help { help_view.panel() } else { panels(state, runs) }
+  footer_view.draw(state, runs)
+}
+
+fn panels(state: Game, runs: Runs) {
   ui.row(() => {
     room_view.panel(state.study, runs, if state.mode is :aiming(spot) { spot } else { none })
     ui.column(width: :fill, () => {
@@ -53,8 +59,6 @@ fn draw(state: Game) {
   } else {
     tape_view.panel(state.study, runs)
   }
-
-  footer_view.draw(state, runs)
 }
 
 fn title_line(state: Game) {

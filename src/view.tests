@@ -190,3 +190,14 @@ test "giving up asks first, and then shows the secret without a win" {
   you.press("n")
   expect you.screen().contains("Case 2:")
 }
+
+test "the help fits the screen, and the vacuum waits while it's open" {
+  var you = Player.new()
+  you.press("?")
+  you.wait(3)
+  expect you.screen().contains("∴ crumbs") and you.screen().contains("enter play")
+  expect not you.screen().contains("…")
+  you.press("\r")
+  you.wait(1)
+  expect you.screen().contains("step 2 of")
+}
