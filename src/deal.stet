@@ -12,6 +12,10 @@ const min_showings = 3
 const min_tiles_visited = 32
 const max_steps_in_one_place = 4
 
+// Without this, a vacuum could tour the room once and then circle on a rug until the end.
+const stretch_steps = 20
+const min_tiles_in_a_stretch = 8
+
 // A secret is kept only if it suits several of a sample of rooms, so that `fresh_room` will soon
 // find as many more as the player needs.
 const sample_size = 40
@@ -56,5 +60,6 @@ pub fn suits(place: Room, secret: [Habit]) -> Bool {
 fn is_lively(trail: Trail) -> Bool {
   spots = trail.map(step => step.spot)
   Set.of(spots).size >= min_tiles_visited
+    and spots.chunks(stretch_steps).all(stretch => Set.of(stretch).size >= min_tiles_in_a_stretch)
     and spots.chunks_by(spot => spot).all(stay => stay.size <= max_steps_in_one_place)
 }

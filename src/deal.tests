@@ -43,3 +43,12 @@ test "the cases go through the levels, and then stay at the last" {
   expect Level.of_case(1) == :unboxing and Level.of_case(6) == :parting
   expect Level.of_case(7) == :eccentric and Level.of_case(1_000_000) == :eccentric
 }
+
+test "a room doesn't suit a vacuum that gets around at first, and then circles on a rug" {
+  secret = [bump_left, Habit { timing: :later, lamp: :rug, turn: :left }]
+  rug = room.Area { column: 5, row: 7, width: 4, height: 2 }
+  place = Room { rugs: [rug], start: Spot { column: 0, row: 4 }, heading: :east }
+  spots = drive(place, no_boxes, secret).map(step => step.spot)
+  expect Set.of(spots).size >= min_tiles_visited and Set.of(spots[60..]).size <= 4
+  expect not suits(place, secret)
+}
