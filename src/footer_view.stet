@@ -79,7 +79,8 @@ fn playback_hints(state: Game, runs: Runs) -> List<Str> {
 
 fn guess_hints(state: Game) -> List<Str> {
   if not state.has_ghost() { return ["enter pick a habit"] }
-  ["↑↓ select", "enter edit", "x erase", "u raise", "t test"]
+  is_adding = state.guess.selected == state.guess.habits.size
+  ["↑↓ select", if is_adding { "enter add " } else { "enter edit" }, "x erase", "u raise", "t test"]
 }
 
 fn ghost_line(state: Game, runs: Runs) {

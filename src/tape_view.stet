@@ -33,6 +33,10 @@ pub fn panel(shown: Study, runs: Runs) {
   ui.panel("Steps {first + 1} to {end}. L is left, R is right and U is reverse", () => {
     ui.canvas(height: :fixed(ghost_row + 1), (edit frame) => {
       draw_labels(edit frame)
+      if runs.mark is some(mark) and mark < first {
+        frame.put(label_width, ghost_row, "« × at step {mark + 1}", look.wrong)
+      }
+
       for at in first..end {
         column = label_width + (at - first) * step_width
         draw_step(edit frame, column, runs.vacuum[at], at == shown.now)

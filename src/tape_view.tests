@@ -1,4 +1,4 @@
-import ./player { Player, left }
+import ./player { Player, bump_right, left }
 
 test "the tape has each lamp's count above the turn that followed" {
   var you = Player.new()
@@ -24,4 +24,11 @@ test "the tape scrolls to keep the current step in view" {
   expect you.screen().contains("Steps 39 to 72.")
   you.press("s")
   expect you.screen().contains("Steps 1 to 34.")
+}
+
+test "the ghost's row points back to a mark that has scrolled away" {
+  var you = Player.new()
+  you.add_habit(bump_right)
+  you.press("e")
+  expect you.screen().contains("ghost   « × at step 5 ")
 }
