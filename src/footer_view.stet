@@ -29,7 +29,7 @@ pub fn draw(state: Game, runs: Runs) {
       ui.label(
         " Your ghost has to match every step in {test_room_count} rooms that you haven't seen."
       )
-      ui.styled_text([run(" Room passed. ".repeat(at), look.correct), run(" Testing…")])
+      ui.styled_text([run(" Room passed. ".repeat(at), look.correct), run(" Testing.")])
       key_line(["enter skip to the result"])
     }
     :test_failed => {

@@ -47,3 +47,10 @@ test "a full list has no empty slot to select" {
   expect you.state.guess.selected == 4 and not you.screen().contains("add a habit")
   expect you.screen().contains("otherwise")
 }
+
+test "no habit's explanation is cut off" {
+  var you = Player.new()
+  you.add_habit(Habit { timing: each(Timing.all), lamp: each(Lamp.all), turn: :straight })
+  you.press("{up}\r")
+  expect not you.screen().contains("…")
+}

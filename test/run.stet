@@ -1,6 +1,4 @@
-// Types into the built program, PROGRAM, on a terminal of its own, and checks what it draws.
-//
-// Keep this to starting, a key or two and quitting. Test whole screens with a ui.Session.
+// Wins the first case in the built program, PROGRAM, on a terminal of its own.
 import exec
 import net
 import settings
@@ -25,11 +23,24 @@ fn main() {
     input_permit: exec.any_input(),
   }
 
-  // To pass arguments, write "{program} ARG" in place of `program`.
   :started(child) = exec.start(program, options) else panic("it didn't start")
   terminal = Exec.stream(child, :input) else panic("it has no terminal")
   var screen = tui.Pane.new(80, 24, 0)
-  wait_for(terminal, edit screen, "What Is the Vacuum Thinking")
+  wait_for(terminal, edit screen, "How to play")
+  terminal.add("\r".bytes)
+  wait_for(terminal, edit screen, "Steps 1 to")
+  terminal.add("e".bytes)
+  wait_for(terminal, edit screen, "Steps 87 to 120")
+  terminal.add("\r".bytes)
+  wait_for(terminal, edit screen, "esc cancel")
+
+  // The first secret is a left or a right turn at every bump, and the menu opens on the left one.
+  tape = screen.frame(0).text().lines().filter(line => line.starts_with("│ vacuum")).join("")
+  if tape.contains("R") { terminal.add("\x1b[D\x1b[B".bytes) }
+  terminal.add("\rt".bytes)
+  wait_for(terminal, edit screen, "room 2 of 3")
+  terminal.add("\r".bytes)
+  wait_for(terminal, edit screen, "Solved!")
   terminal.add("q".bytes)
 
   // Read to the end, since it can't end while the terminal's buffer is full.

@@ -1,0 +1,92 @@
+// Whole games, played through the keys and the screen.
+import ./habit { Turn }
+import ./player { Player, bump_left, right }
+import ./senses { Lamp }
+
+// Gives up in another game with the same seed.
+fn secret_of(seed: u32, number: Int) -> List<Habit> {
+  var spy = Player.new(seed, number)
+  spy.press("gy")
+  spy.state.puzzle.answer() else panic("giving up shows the secret")
+}
+
+test "every level is won by picking its secret from the menu" {
+  seed = u32(each(0..3))
+  var you = Player.new(seed)
+  for number in 1..=8 {
+    for one in secret_of(seed, number) { you.add_habit(one) }
+    you.press("t\r")
+    expect you.screen().contains("Case {number}:") and you.screen().contains("Solved!")
+    you.press("n")
+  }
+}
+
+// Returns what a row of the tape has in its newest column.
+fn newest_on_tape(screen: Str, label: Str, step: Int) -> Char {
+  line =
+    screen.lines().last_where(one => one.starts_with("│ {label} ")) else panic("no {label} row")
+  line.char_list()[10 + 2 * min(step, 33)]
+}
+
+// Follows the words of the help page. `now` and `before` have the count of each lamp that's lit.
+fn turn_by_hand(secret: [Habit], now: Map<Lamp, Char>, before: Map<Lamp, Char>) -> Turn {
+  for one in secret {
+    is_due = match one.timing {
+      :each_time => now.has(one.lamp)
+      :second => now.get(one.lamp) is some('2' | '4' | '6')
+      :third => now.get(one.lamp) is some('3' | '6')
+      :later => before.has(one.lamp)
+      :ending => before.has(one.lamp) and not now.has(one.lamp)
+    }
+
+    if is_due { return one.turn }
+  }
+
+  :straight
+}
+
+test "what the tape shows is enough to work out every turn from the secret" {
+  set_time_limit(120s)
+  number = each(2..=9)
+  secret = secret_of(4, number)
+  var you = Player.new(4, number), before = Map<Lamp, Char>()
+  for step in 0..120 {
+    screen = you.screen()
+    var now = Map<Lamp, Char>()
+    for lamp in Lamp.all {
+      cell = newest_on_tape(screen, lamp.name, step)
+      expect screen.contains("● {lamp.name}") == cell.is_digit()
+      if cell.is_digit() { now[lamp] = cell }
+    }
+
+    expect newest_on_tape(screen, "vacuum", step) == match turn_by_hand(secret, now, before) {
+      :left => 'L'
+      :right => 'R'
+      :around => 'U'
+      :straight => '·'
+    }
+
+    before = now
+    you.press(right)
+  }
+}
+
+test "no keys put the box on the vacuum, cut off the screen or leak the secret" (
+  choices: List<u8>,
+) {
+  set_time_limit(120s)
+  var you = Player.new()
+  you.add_habit(bump_left)
+  for choice in choices.first_items(60) {
+    events = you.session.active_events().filter(event => event is not :key(:char('q'), _))
+    you.session.send_event(events[choice % events.size])
+    _ = you.screen()
+    you.wait(1)
+
+    screen = you.screen()
+    expect not screen.contains("…")
+    expect not screen.contains("panic")
+    expect not screen.contains("What the vacuum was") or you.state.puzzle.status is not :open
+    for at, step in you.state.runs().vacuum { expect you.state.study.boxes[at] != step.spot }
+  }
+}
