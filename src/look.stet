@@ -2,7 +2,7 @@
 import extra/tui { Color, Run, Style }
 import ./senses { Lamp }
 
-pub const vacuum_color: Color = :numbered(87)
+pub const vacuum_color: Color = :numbered(44)
 pub const ghost_color: Color = :numbered(177)
 
 pub const muted = Style { dim: true }
