@@ -11,3 +11,15 @@
 5. **A test is a real test.** Its rooms are ones that I haven't seen in this case, and every secret habit makes a difference in each of them.
 6. **Solid things are solid.** The vacuum never drives through a wall, furniture or my box, and the box never lands on it.
 7. **An experiment doesn't rewrite the past.** A box changes only what happens after I drop it.
+
+## Other rules
+- A run is 120 steps long, both when it's watched and in a test. All lamps are dark at its first step.
+- A robot turns and drives in the same step, and "reverse" turns it round.
+- A secret has one to four habits, and the player has five slots.
+- A lamp is counted whenever it's lit, whichever habit decides.
+- The ghost appears with its first habit, and there's no test without one. It has its own lamps and crumbs, meets the same box, and passes through the vacuum.
+- Playing pauses at the first disagreement. Nothing is marked beyond the steps that have been watched.
+- Each room has one box. Moving or removing it holds from the current step to the end, replaces any later moves, and wipes the tape after that step. Test rooms have no box.
+- Test rooms are dealt without looking at the guess, so a guess that differs from the secret only in ways that they don't bring out still wins. A failed test costs nothing but its count.
+- A room is dealt only if the vacuum keeps getting around in it, when there's no box.
+- In a window smaller than 80 by 24, the game waits.
