@@ -46,7 +46,7 @@ The cases get harder up to the seventh, and go on for as long as you like. Nothi
 Each room is drawn again until it's new to the case, and leaving out any one secret habit would change at least three of the vacuum's turns in it.
 
 ## What's only tested
-- When each lamp lights, how it's counted, and when each kind of habit is due.
+- When each lamp lights, how it's counted, when each kind of habit is due, and which way each turn points.
 - That every habit can be picked from the menu, and that every level can be won that way.
 - That dealing finds a secret that fits the level's clue, and rooms for it.
 - The screen and the keys, including that the ghost is given your habits, that the mark is drawn where it belongs, and that the tape shows enough to work out every turn.

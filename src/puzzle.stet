@@ -45,6 +45,7 @@ pub fn Puzzle.has_space_for_box(self, shown: Study, spot: Spot) -> Bool {
 pub fn Puzzle.drop_box(self, edit shown: Study, spot: Spot) -> Bool {
   claim result == (shown.room.is_open(spot) and @vacuum_trail(old shown)[shown.now].spot != spot)
   claim if result { shown.box() == spot } else { shown == old shown }
+  claim shown.now == (old shown).now and shown.room == (old shown).room
 
   // The past is as it was, and the vacuum never shares the box's tile from then on.
   claim every at in 0..=shown.now { @vacuum_trail(shown)[at] == @vacuum_trail(old shown)[at] }
@@ -54,6 +55,8 @@ pub fn Puzzle.drop_box(self, edit shown: Study, spot: Spot) -> Bool {
 
   if not @has_space_for_box(shown, spot) { return false }
   shown.set_box(spot)
+
+  // Only the boxes from this step on have changed, and from here the box stays put.
   proof robot.the_past_is_kept(shown.room, (old shown).boxes, shown.boxes, @secret, shown.now)
   proof robot.the_box_is_solid(shown.room, shown.boxes, @secret, spot, shown.now, robot.last_step)
   true

@@ -178,6 +178,7 @@ pub proof fn the_past_is_kept(
     drive(place, before, habits)[step] == drive(place, after, habits)[step]
   }
 
+  // Each step follows from the one before it and the box, so the runs agree by induction.
   runs_agree(
     drive(place, before, habits),
     drive(place, after, habits),
