@@ -1,5 +1,6 @@
 // Habits, and how a list of them picks a turn. The vacuum's secret and the player's guess are both
 // such lists.
+import ./rulebook
 import ./senses { Lamp, Reading, Senses }
 
 pub table Timing | words: Str   | meaning: Str {
@@ -37,6 +38,7 @@ pub fn deciding(habits: [Habit], sensed: Senses) -> Size? {
 }
 
 pub fn choose(habits: [Habit], sensed: Senses) -> Turn {
+  claim result == rulebook.picked_turn(habits, sensed)
   claim if habits.all(each => not each.is_due(sensed)) { result == :straight }
   claim every i in 0..habits.size {
     if habits[i].is_due(sensed) and every j in 0..i { not habits[j].is_due(sensed) } {

@@ -1,5 +1,6 @@
 // The sensor lamps and the memory of them. That's all that a robot knows, and the screen shows all
 // of it.
+import ./rulebook { is_next_reading }
 
 pub table Lamp | meaning: Str {
   bump         | "its last drive was blocked"
@@ -36,6 +37,10 @@ pub fn Senses.reading(self, lamp: Lamp) -> Reading {
 
 // Returns the senses a step later, when these lamps are lit.
 pub fn Senses.next(self, bump: Bool, rug: Bool, crumbs: Bool, wall: Bool) -> Senses {
+  claim is_next_reading(@bump, result.bump, bump) and is_next_reading(@rug, result.rug, rug)
+  claim is_next_reading(@crumbs, result.crumbs, crumbs)
+    and is_next_reading(@wall, result.wall, wall)
+
   Senses {
     bump: @bump.next(bump),
     rug: @rug.next(rug),
