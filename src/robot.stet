@@ -1,6 +1,7 @@
 // How a robot crosses a room. The vacuum and the ghost are both driven by `drive`.
 import ./habit { Habit, Turn, choose }
 import ./room { Heading, Room, Spot }
+import ./rulebook
 import ./senses { Senses }
 
 // A run lasts for one charge of the battery.
@@ -38,6 +39,9 @@ table turned(heading: Heading, turn: Turn) -> Heading {
 
 pub fn drive(place: Room, boxes: Boxes, habits: [Habit]) -> Trail {
   claim is_run(result, place, boxes, habits)
+
+  // It moves, senses and turns exactly as the help page says.
+  claim rulebook.is_obeyed(result, place, boxes, habits)
 
   // It has no other secrets: each turn follows from the habits and the senses alone.
   claim every step in result { step.turn == choose(habits, step.senses) }

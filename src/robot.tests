@@ -50,6 +50,20 @@ test "a box blocks the way and lights the wall lamp, but only while it's there" 
   expect lamp_row(trail, :bump) == ".*.." and lamp_row(trail, :wall) == "..*."
 }
 
+test "furniture on its left lights the wall lamp, and furniture on its right doesn't" {
+  sofa = Furniture { kind: :sofa, area: Area { column: 4, row: 4, width: 4, height: 1 } }
+  below = Room { furniture: [sofa], start: tile(2, 5), heading: :east }
+  above = Room { ..below, start: tile(2, 3) }
+  expect lamp_row(drive(below, no_boxes, [])[..8], :wall) == "..****.."
+  expect lamp_row(drive(above, no_boxes, [])[..8], :wall) == "........"
+}
+
+test "with no habits it never turns, however many crumbs are left" {
+  crumbs = List.filled_by(12, at => tile(at + 1, 4))
+  trail = drive(Room { crumbs, start: tile(0, 4), heading: :east }, no_boxes, [])
+  expect trail.all(step => step.heading == :east) and trail[12].crumbs_left.is_empty()
+}
+
 test "turns are quarter turns, as seen from above" {
   heading = each(Heading.all)
   right = turned(heading, :right)
