@@ -35,6 +35,23 @@ pub proof fn the_secret_passes(rooms: [Room], secret: [Habit]) {
   claim verdict(rooms, secret, secret) is :passed
 }
 
+// A guess fails if there's even one step of the test at which it would turn another way.
+pub proof fn one_wrong_turn_fails(
+  rooms: [Room],
+  secret: [Habit],
+  guess: [Habit],
+  place: Room,
+  at: StepIndex,
+) {
+  require rooms.has(place)
+
+  spec step = drive(place, no_boxes, secret)[at]
+
+  claim if choose(guess, step.senses) != step.turn { verdict(rooms, secret, guess) is not :passed }
+
+  robot.only_a_turn_parts_them(place, no_boxes, secret, guess, at)
+}
+
 // A guess passes if it would turn as the vacuum did at each step of the test, whatever else it
 // says.
 pub proof fn any_phrasing_passes(rooms: [Room], secret: [Habit], guess: [Habit]) {

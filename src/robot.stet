@@ -168,6 +168,28 @@ pub proof fn phrasing_is_ignored(place: Room, boxes: Boxes, secret: [Habit], gue
   )
 }
 
+// Two robots that have agreed so far have the same lamps, so they can part only by turning
+// differently. And if they do turn differently, they part.
+pub proof fn only_a_turn_parts_them(
+  place: Room,
+  boxes: Boxes,
+  secret: [Habit],
+  guess: [Habit],
+  at: StepIndex,
+) {
+  spec vacuum = drive(place, boxes, secret)
+  spec ghost = drive(place, boxes, guess)
+
+  claim if agree_before(vacuum, ghost, at) {
+    vacuum[at].senses == ghost[at].senses
+      and vacuum[at].spot == ghost[at].spot
+      and (vacuum[at].turn == ghost[at].turn) == (vacuum[at].heading == ghost[at].heading)
+      and vacuum[at].crumbs_left == ghost[at].crumbs_left
+  }
+
+  if at > 0 { only_a_turn_parts_them(place, boxes, secret, guess, at - 1) }
+}
+
 // Moving the box at one step changes nothing up to that step.
 pub proof fn the_past_is_kept(
   place: Room,
