@@ -3,9 +3,11 @@
 import random { Rng }
 import ./furnish
 import ./habit { Habit, Habits, all_habits, choose }
+import ./judge
 import ./level { Level }
-import ./robot { Trail, drive, no_boxes }
+import ./robot { Step, Trail, drive, no_boxes }
 import ./room { Room }
+import ./rulebook
 
 // Once could be a coincidence, and a player needs a pattern.
 const min_showings = 3
@@ -37,6 +39,7 @@ pub fn random_secret(edit rng: Rng, level: Level) -> Habits {
 
 pub fn fresh_room(edit rng: Rng, secret: [Habit], seen: [Room]) -> Room {
   claim not seen.has(result) and suits(result, secret)
+  claim shows_every_habit(result, secret)
 
   loop {
     place = furnish.random_room(edit rng)
@@ -46,15 +49,48 @@ pub fn fresh_room(edit rng: Rng, secret: [Habit], seen: [Room]) -> Room {
 
 // A room suits a secret if the vacuum gets around in it, and shows each of its habits.
 pub fn suits(place: Room, secret: [Habit]) -> Bool {
+  claim if result { shows_every_habit(place, secret) }
+
   trail = drive(place, no_boxes, secret)
   if not is_lively(trail) { return false }
   for at in 0..secret.size {
+    invariant every done in 0..at { turns_missed(trail, secret.without(done)) >= min_showings }
+
     others = secret[..at] + secret[at + 1..]
     showings = trail.count(step => choose(others, step.senses) != step.turn)
+    prove others == secret.without(at)
+    prove showings == turns_missed(trail, others)
     if showings < min_showings { return false }
   }
 
   true
+}
+
+// At three steps or more, the vacuum would turn another way without any one of its habits. The 3 is
+// what README.md promises, so it isn't taken from `min_showings`.
+pub spec fn shows_every_habit(place: Room, secret: [Habit]) -> Bool {
+  every at in 0..secret.size {
+    turns_missed(drive(place, no_boxes, secret), secret.without(at)) >= 3
+  }
+}
+
+spec fn turns_missed(trail: [Step], habits: [Habit]) -> Int {
+  trail.count(step => rulebook.picked_turn(habits, step.senses) != step.turn)
+}
+
+// So a ghost that lacks one of the habits can't follow the vacuum across such a room.
+pub proof fn no_habit_can_be_left_out(place: Room, secret: Habits, at: Size) {
+  require shows_every_habit(place, secret), at < secret.size
+
+  claim not judge.follows(place, secret, secret.without(at), robot.step_count)
+
+  spec trail = drive(place, no_boxes, secret)
+  spec others = secret.without(at)
+  prove turns_missed(trail, others) >= 3
+  if trail.find_where(step => rulebook.picked_turn(others, step.senses) != step.turn)
+      is some(step) {
+    robot.only_a_turn_parts_them(place, no_boxes, secret, others, step)
+  }
 }
 
 fn is_lively(trail: Trail) -> Bool {

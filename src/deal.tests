@@ -34,6 +34,17 @@ test "a room doesn't suit a habit that never shows in it, or one that a higher h
   expect not suits(empty_room, [bump_left, Habit { ..bump_left, timing: :second, turn: :right }])
 }
 
+test "a habit has to show three times, since once or twice could be a coincidence" {
+  // The vacuum turns at each of these crumbs, which leads it to the next.
+  secret = [bump_left, Habit { ..bump_left, lamp: :crumbs }]
+  crumbs = [Spot { column: 8, row: 4 }, Spot { column: 8, row: 2 }, Spot { column: 4, row: 2 }]
+  count = each(1..=3)
+  place = Room { ..empty_room, crumbs: copy crumbs[..count] }
+  trail = drive(place, no_boxes, secret)
+  expect is_lively(trail) and trail.count(step => step.senses.crumbs.is_lit) == count
+  expect suits(place, secret) == (count == 3)
+}
+
 test "a room doesn't suit a vacuum that gets stuck, or only paces" {
   expect not suits(empty_room, [])
   expect not suits(empty_room, [Habit { ..bump_left, turn: :around }])

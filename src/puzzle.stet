@@ -24,6 +24,7 @@ pub type Puzzle {
   rng: Rng,
 }
   claim @rooms.has(@home)
+  claim every place in @rooms { deal.shows_every_habit(place, @secret) }
 
 // A seed and a number always give the same case.
 pub fn Puzzle.new(seed: u32, number: CaseNumber) -> Puzzle {
@@ -71,6 +72,7 @@ pub fn Puzzle.take_test(edit self, guess: [Habit]) -> Trial {
     not (old @rooms).has(place) and not result.rooms[..at].has(place) and deal.suits(place, @secret)
   }
 
+  claim every place in result.rooms { deal.shows_every_habit(place, @secret) }
   claim @secret == old @secret and result.verdict == judge.verdict(result.rooms, @secret, guess)
   claim @status == if result.verdict is :passed { :solved } else { old @status }
 
