@@ -143,6 +143,17 @@ pub fn Game.next_room(edit self) {
 pub fn Game.has_ghost(self) -> Bool { not @guess.habits.is_empty() }
 
 pub fn Game.start_test(edit self) {
+  claim @guess == old @guess and @mode is :testing(_, 0)
+
+  // All of the player's habits are judged, in three new rooms, and only a pass solves the case.
+  claim if @mode is :testing(trial, _) {
+    trial.rooms.size == 3
+      and (every place in trial.rooms { not (old @puzzle).has_dealt(place) })
+      and (trial.verdict is :passed)
+        == (every place in trial.rooms { @puzzle.is_matched_in(place, @guess.habits) })
+      and @puzzle.status == if trial.verdict is :passed { :solved } else { old @puzzle.status }
+  }
+
   trial = @puzzle.take_test(@guess.habits)
   @shelved.push(@study)
   @enter_test_room(trial, 0)
@@ -166,6 +177,13 @@ pub fn Game.tick_test(edit self, trial: Trial, at: Size) {
 }
 
 pub fn Game.finish_test(edit self, trial: Trial) {
+  claim @puzzle.status == old @puzzle.status
+  claim match trial.verdict {
+    :passed => @mode is :case_closed
+    :failed(at, step) =>
+      @mode is :test_failed and @study.room == trial.rooms[at] and @study.now == step
+  }
+
   (at, step) = end_of(trial)
   @enter_test_room(trial, at)
   @pause_at(step)

@@ -21,6 +21,24 @@ test "every level is won by picking its secret from the menu" {
   }
 }
 
+test "a habit counts in every slot, whether it's the one that's needed or the one that's wrong" {
+  // This is due only when the bump lamp is dark, where the first case's vacuum goes straight
+  // anyway.
+  idle = Habit { timing: :ending, lamp: :bump, turn: :straight }
+  wrong = Habit { timing: :each_time, lamp: :crumbs, turn: :around }
+  (slot, is_right) = (each(2..=5), each(true, false))
+
+  var you = Player.new()
+  for _ in 1..slot {
+    you.add_habit(if is_right { idle } else { bump_left })
+  }
+
+  you.add_habit(if is_right { bump_left } else { wrong })
+  you.press("t\r")
+  expect you.state.guess.habits.size == slot
+  expect you.screen().contains(if is_right { "Solved!" } else { "Not yet!" })
+}
+
 // Returns what a row of the tape has in its newest column.
 fn newest_on_tape(screen: Str, label: Str, step: Int) -> Char {
   line =

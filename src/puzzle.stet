@@ -25,6 +25,7 @@ pub type Puzzle {
 }
   claim @rooms.has(@home)
   claim every place in @rooms { deal.shows_every_habit(place, @secret) }
+  claim every method { @secret == old @secret }
 
 // A seed and a number always give the same case.
 pub fn Puzzle.new(seed: u32, number: CaseNumber) -> Puzzle {
@@ -88,9 +89,19 @@ pub fn Puzzle.take_test(edit self, guess: [Habit]) -> Trial {
   Trial { rooms, verdict }
 }
 
+// A ghost with these habits matches every step that the vacuum takes in this room.
+pub spec fn Puzzle.is_matched_in(self, place: Room, guess: [Habit]) -> Bool {
+  judge.follows(place, @secret, guess, robot.step_count)
+}
+
+pub spec fn Puzzle.has_dealt(self, place: Room) -> Bool { @rooms.has(place) }
+
 pub fn Puzzle.give_up(edit self) { @status = :given_up }
 
 // Returns the secret, once the case is over.
 pub fn Puzzle.answer(self) -> Habits? {
+  claim (result is none) == (@status is :open)
+  claim if result is some(habits) { habits == @secret }
+
   if @status is :open { none } else { @secret }
 }
