@@ -5,6 +5,7 @@ import ./level { CaseNumber }
 import ./puzzle { Puzzle, Trial, test_room_count }
 import ./robot { StepIndex, Trail, drive, first_disagreement, last_step }
 import ./room { Spot }
+import ./rulebook
 import ./study { Study }
 
 pub type Mode =
@@ -49,12 +50,28 @@ pub fn Game.runs(self) -> Runs {
     result.mark is none
   }
 
+  // Nothing is marked beyond the steps that have been watched.
+  claim if result.mark is some(at) { at <= @study.watched }
+
+  // The screen explains a mark by the two turns, under one set of lamps.
+  claim if result.mark is some(at) and result.ghost is some(ghost) {
+    ghost[at].senses == result.vacuum[at].senses and ghost[at].turn != result.vacuum[at].turn
+  }
+
+  // The ghost has all of the player's habits, and meets the same room and box as the vacuum.
+  claim result.vacuum == @puzzle.vacuum_trail(@study)
+  claim (result.ghost is none) == @habits_on_screen().is_empty()
+  claim if result.ghost is some(ghost) {
+    rulebook.is_obeyed(ghost, @study.room, @study.boxes, @habits_on_screen())
+  }
+
   vacuum = @puzzle.vacuum_trail(@study)
   habits = @ghost_habits()
   if habits.is_empty() { return Runs { vacuum, ghost: none, mark: none } }
 
   ghost = drive(@study.room, @study.boxes, habits)
   mark = if first_disagreement(vacuum, ghost) is some(at) and at <= @study.watched {
+    proof puzzle.a_ghost_leaves_by_a_turn(@puzzle, @study, habits, at)
     some(at)
   } else {
     none
@@ -63,8 +80,17 @@ pub fn Game.runs(self) -> Runs {
   Runs { vacuum, ghost, mark }
 }
 
+// These are the player's habits, with the menu's in the selected slot while it's open.
+pub spec fn Game.habits_on_screen(self) -> [Habit] {
+  :picking(menu) = @mode else return @guess.habits
+  after = min(@guess.selected + 1, @guess.habits.size)
+  @guess.habits[..@guess.selected] + [menu.draft] + @guess.habits[after..]
+}
+
 // The ghost tries out the menu's habit before it's kept.
 fn Game.ghost_habits(self) -> List<Habit> {
+  claim result == @habits_on_screen()
+
   var tried = copy @guess
   if @mode is :picking(menu) { tried.set(menu.draft) }
   tried.habits

@@ -4,8 +4,9 @@ import ./deal
 import ./habit { Habit, Habits }
 import ./judge { Verdict }
 import ./level { CaseNumber, Level }
-import ./robot { Trail, drive }
+import ./robot { StepIndex, Trail, drive }
 import ./room { Room, Spot }
+import ./rulebook
 import ./study { Study }
 
 pub const test_room_count = 3
@@ -37,7 +38,23 @@ pub fn Puzzle.new(seed: u32, number: CaseNumber) -> Puzzle {
 
 pub fn Puzzle.level(self) -> Level { Level.of_case(@number) }
 
-pub fn Puzzle.vacuum_trail(self, shown: Study) -> Trail { drive(shown.room, shown.boxes, @secret) }
+pub fn Puzzle.vacuum_trail(self, shown: Study) -> Trail {
+  claim rulebook.is_obeyed(result, shown.room, shown.boxes, @secret)
+
+  drive(shown.room, shown.boxes, @secret)
+}
+
+// Where a ghost first leaves the vacuum, it sees the same lamps and takes another turn.
+pub proof fn a_ghost_leaves_by_a_turn(dealt: Puzzle, shown: Study, guess: [Habit], at: StepIndex) {
+  spec vacuum = dealt.vacuum_trail(shown)
+  spec ghost = drive(shown.room, shown.boxes, guess)
+
+  claim if robot.agree_before(vacuum, ghost, at) and not robot.agree_before(vacuum, ghost, at + 1) {
+    vacuum[at].senses == ghost[at].senses and vacuum[at].turn != ghost[at].turn
+  }
+
+  robot.only_a_turn_parts_them(shown.room, shown.boxes, dealt.secret, guess, at)
+}
 
 pub fn Puzzle.has_space_for_box(self, shown: Study, spot: Spot) -> Bool {
   shown.room.is_open(spot) and @vacuum_trail(shown)[shown.now].spot != spot

@@ -74,6 +74,16 @@ test "playing pauses at the first disagreement, which is marked in the room and 
   expect screen.contains("At step 5 the vacuum turns left, but your ghost turns right.")
 }
 
+test "the mark appears when its step is reached, and not a step sooner" {
+  var you = Player.new()
+  you.add_habit(bump_right)
+  you.press("{right.repeat(3)}d")
+  expect you.screen().contains("step 4 of 120") and not you.screen().contains("×")
+  expect you.screen().contains("Your ghost matches as far as step 4.")
+  you.press("{right}s")
+  expect you.screen().contains("× At step 5")
+}
+
 test "the ghost goes its own way after the mark, and d goes back there" {
   var you = Player.new()
   you.add_habit(bump_right)
