@@ -18,16 +18,18 @@ pub type Mode =
   | giving_up
   | case_closed
 
-pub data Game {
-  seed: u32,
-  puzzle: Puzzle,
-  study: Study,
+pub type Game {
+  pub readonly seed: u32,
+  pub readonly puzzle: Puzzle,
+  pub readonly study: Study,
   // The player's other rooms: their home, and each one where a test failed.
-  shelved: List<Study> = [],
-  guess: Guess = Guess.new(),
-  mode: Mode = :watching,
-  is_playing: Bool = true,
+  pub readonly shelved: List<Study> = [],
+  pub guess: Guess = Guess.new(),
+  pub mode: Mode = :watching,
+  pub readonly is_playing: Bool = true,
 }
+  // This holds however often the player rewinds, moves the box or changes rooms.
+  claim @puzzle.is_box_fair(@study) and every other in @shelved { @puzzle.is_box_fair(other) }
 
 pub fn Game.new(seed: u32, number: CaseNumber) -> Game {
   dealt = Puzzle.new(seed, number)
@@ -146,13 +148,24 @@ pub fn Game.pick_up_box(edit self) {
 
 // The player goes on aiming if the box can't go there.
 pub fn Game.drop_box(edit self, spot: Spot) {
+  claim @has_same_past(old self)
+
   if @puzzle.drop_box(edit @study, spot) { @resume() }
 }
 
 pub fn Game.remove_box(edit self) {
+  claim @has_same_past(old self) and @study.box() is none
+
   if @study.box() is none { return }
-  @study.set_box(none)
+  @puzzle.remove_box(edit @study)
   @resume()
+}
+
+// The player is at the same step, and up to it the vacuum has done just what it had before.
+pub spec fn Game.has_same_past(self, before: Game) -> Bool {
+  @study.now == before.study.now and every at in 0..=@study.now {
+    @puzzle.vacuum_trail(@study)[at] == before.puzzle.vacuum_trail(before.study)[at]
+  }
 }
 
 fn Game.resume(edit self) {

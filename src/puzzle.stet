@@ -72,6 +72,8 @@ pub fn Puzzle.drop_box(self, edit shown: Study, spot: Spot) -> Bool {
     every at in shown.now..robot.step_count { @vacuum_trail(shown)[at].spot != spot }
   }
 
+  claim if @is_box_fair(old shown) { @is_box_fair(shown) }
+
   if not @has_space_for_box(shown, spot) { return false }
   shown.set_box(spot)
 
@@ -79,6 +81,26 @@ pub fn Puzzle.drop_box(self, edit shown: Study, spot: Spot) -> Bool {
   proof robot.the_past_is_kept(shown.room, (old shown).boxes, shown.boxes, @secret, shown.now)
   proof robot.the_box_is_solid(shown.room, shown.boxes, @secret, spot, shown.now, robot.last_step)
   true
+}
+
+// Takes the box away for the rest of the run.
+pub fn Puzzle.remove_box(self, edit shown: Study) {
+  claim shown.box() is none and shown.now == (old shown).now and shown.room == (old shown).room
+  claim every at in 0..=shown.now { @vacuum_trail(shown)[at] == @vacuum_trail(old shown)[at] }
+  claim if @is_box_fair(old shown) { @is_box_fair(shown) }
+
+  shown.set_box(none)
+  proof robot.the_past_is_kept(shown.room, (old shown).boxes, shown.boxes, @secret, shown.now)
+}
+
+// At no step of the run is the box on the vacuum, or on furniture.
+pub spec fn Puzzle.is_box_fair(self, shown: Study) -> Bool {
+  every at in 0..robot.step_count {
+    if shown.boxes[at] is some(box) {
+      box != drive(shown.room, shown.boxes, @secret)[at].spot
+        and not rulebook.is_solid(box.column, box.row, shown.room, none)
+    }
+  }
 }
 
 pub data Trial { rooms: List<Room>, verdict: Verdict }

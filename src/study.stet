@@ -34,6 +34,12 @@ pub fn Study.box(self) -> Spot? { @boxes[@now] }
 // Moves the box, or takes it away, for the rest of the run. What follows is then still to be
 // watched.
 pub fn Study.set_box(edit self, box: Spot?) {
+  claim every at in 0..step_count {
+    @boxes[at] == if at < @now { (old @boxes)[at] } else { box }
+  }
+
+  claim @now == old @now and @watched == @now and @room == old @room
+
   for at in @now..step_count { @boxes[at] = box }
   @watched = @now
 }
