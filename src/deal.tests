@@ -22,6 +22,30 @@ test "every level deals secrets that fit its clue, with rooms where each habit i
   }
 }
 
+// Reads a clue as a player would, and not by `allows` or `fits_clue`.
+fn is_true_of(clue: Str, secret: [Habit]) -> Bool {
+  promises = [
+    ("plain", secret.all(one => one.timing is :each_time and one.lamp is not :wall)),
+    ("floor", secret.any(one => one.lamp is :rug | :crumbs)),
+    ("counting", secret.any(one => one.timing is :second | :third)),
+    ("walls", secret.any(one => one.lamp is :wall)),
+    ("a step late", secret.any(one => one.timing is :later)),
+    ("lamp to go out", secret.any(one => one.timing is :ending)),
+  ]
+
+  clue.starts_with("It has {["no", "one", "two", "three", "four"][secret.size]} ")
+    and promises.all(((words, is_kept)) => is_kept or not clue.contains(words))
+}
+
+test "a level's clue is true of its secrets" {
+  set_time_limit(120s)
+  level = each(Level.all)
+  for seed in 10..18 {
+    var rng = random.new(seed)
+    expect is_true_of(level.clue, random_secret(edit rng, level))
+  }
+}
+
 test "a room that was seen is passed over, even if it's drawn again" {
   var rng = random.new(1), same_rng = random.new(1)
   first = fresh_room(edit rng, [bump_left], [])

@@ -134,6 +134,11 @@ pub fn Game.open_menu(edit self) {
 
 // The next slot is selected afterward, so that several habits can be entered in a row.
 pub fn Game.keep_habit(edit self, menu: Menu) {
+  claim if old @guess.selected == (old @guess.habits).size {
+    @guess.habits == old @guess.habits + [menu.draft]
+      and (@guess.selected == @guess.habits.size or @guess.habits.size == habit.max_habits)
+  }
+
   @guess.set(menu.draft)
   @guess.select_next()
   @mode = :watching

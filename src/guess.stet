@@ -18,6 +18,14 @@ pub fn Guess.select_next(edit self) {
 
 // Puts a habit in the selected slot.
 pub fn Guess.set(edit self, picked: Habit) {
+  claim @selected == old @selected
+  claim @habits
+    == if @selected < (old @habits).size {
+      (old @habits).with_item_at(@selected, picked)
+    } else {
+      old @habits + [picked]
+    }
+
   if @selected < @habits.size { @habits[@selected] = picked } else { @habits.push(picked) }
 }
 

@@ -25,6 +25,8 @@ pub type Puzzle {
   rng: Rng,
 }
   claim @rooms.has(@home)
+  // A test needs a habit, and the player always has a slot to spare.
+  claim 1 <= @secret.size <= 4 and @secret.size < habit.max_habits
   claim every place in @rooms { deal.shows_every_habit(place, @secret) }
   claim every method { @secret == old @secret }
 
