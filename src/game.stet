@@ -99,6 +99,11 @@ fn Game.ghost_habits(self) -> List<Habit> {
 }
 
 pub fn Game.tick(edit self) {
+  // No step is skipped, and playing pauses at the first disagreement and at the end.
+  claim @study.now == min(old @study.now + 1, last_step)
+  claim @study.watched == max(old @study.watched, @study.now)
+  claim @is_playing == (old @is_playing and @study.now < last_step and @runs().mark != @study.now)
+
   @study.step_forward()
   if @study.is_at_end() or @runs().mark == @study.now { @is_playing = false }
 }

@@ -12,11 +12,17 @@ pub type Study {
 }
   claim @now <= @watched
 
-pub fn Study.new(name: Str, place: Room) -> Study { Study { name, room: place } }
+pub fn Study.new(name: Str, place: Room) -> Study {
+  claim result.room == place and result.watched == 0 and result.boxes.all(box => box is none)
+
+  Study { name, room: place }
+}
 
 pub fn Study.is_at_end(self) -> Bool { @now == last_step }
 
 pub fn Study.go_to(edit self, step: StepIndex) {
+  claim self == Study { ..old self, now: step, watched: max(old @watched, step) }
+
   @now = step
   @watched = max(@watched, step)
 }
