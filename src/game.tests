@@ -1,14 +1,7 @@
 // Whole games, played through the keys and the screen.
 import ./habit { Turn }
-import ./player { Player, bump_left, right }
+import ./player { Player, bump_left, right, secret_of }
 import ./senses { Lamp }
-
-// Gives up in another game with the same seed.
-fn secret_of(seed: u32, number: Int) -> List<Habit> {
-  var spy = Player.new(seed, number)
-  spy.press("gy")
-  spy.state.puzzle.answer() else panic("giving up shows the secret")
-}
 
 test "every level is won by picking its secret from the menu" {
   seed = u32(each(0..3))

@@ -47,3 +47,10 @@ pub fn Player.add_habit(edit self, wanted: Habit) {
     [Int(wanted.timing), Int(wanted.lamp), Int(wanted.turn)].map(moves => down.repeat(moves))
   @press("\r{columns.join(right)}\r")
 }
+
+// Gives up in another game with the same seed.
+pub fn secret_of(seed: u32, number: Int) -> List<Habit> {
+  var spy = Player.new(seed, number)
+  spy.press("gy")
+  spy.state.puzzle.answer() else panic("giving up shows the secret")
+}

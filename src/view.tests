@@ -1,4 +1,5 @@
-import ./player { Player, bump_left, bump_right, down, escape, left, right, up }
+import ./player { Player, bump_left, bump_right, down, escape, left, right, secret_of, up }
+import ./scene { Scene }
 
 test "the vacuum roams by itself, and leaves a trail" {
   var you = Player.new()
@@ -210,4 +211,26 @@ test "the help fits the screen, and the vacuum waits while it's open" {
   you.press("\r")
   you.wait(1)
   expect you.screen().contains("step 2 of")
+}
+
+test "every tile and every column of the tape is true, through a whole run and back" {
+  set_time_limit(120s)
+  number = each(2, 4, 7)
+  secret = secret_of(4, number)
+  habits = secret[..secret.size - 1]
+  var you = Player.new(4, number)
+  for one in habits { you.add_habit(one) }
+
+  var shown = Scene { room: you.state.puzzle.home }
+  for at in 0..120 {
+    (shown.now, shown.watched) = (at, at)
+    shown.expect_on(you.screen(), shown.robots(secret, habits))
+    you.press(right)
+  }
+
+  for at in reverse 0..120 {
+    shown.now = at
+    shown.expect_on(you.screen(), shown.robots(secret, habits))
+    you.press(left)
+  }
 }
