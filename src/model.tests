@@ -1,0 +1,199 @@
+// Plays long random games through the keys, beside a plain model of README.md and NOTES.md, and
+// checks the whole screen after each move.
+import random { Rng }
+import ./habit { Habit, all_habits }
+import ./player { Player, down, escape, left, right, secret_of, up }
+import ./robot { no_boxes }
+import ./room { Heading, Room, Spot }
+import ./scene { Robots, Scene }
+
+data Model {
+  secret: List<Habit>,
+  habits: List<Habit> = [],
+  selected: Size = 0,
+  shown: Scene,
+  shelved: List<Scene> = [],
+  seen: List<Room>,
+  is_playing: Bool = true,
+  is_solved: Bool = false,
+}
+
+type Move =
+  | forward
+  | back
+  | start
+  | end
+  | to_mark
+  | space
+  | wait
+  | next_room
+  | drop_box
+  | remove_box
+  | pick_any
+  | pick_from_secret
+  | select_previous
+  | select_next
+  | erase
+  | raise
+  | take_test
+
+fn Model.robots(self) -> Robots { @shown.robots(@secret, @habits) }
+
+fn Model.go_to(edit self, step: Int) {
+  @shown.now = step.clamp(0, 119)
+  @shown.watched = max(@shown.watched, @shown.now)
+}
+
+fn Model.pause_at(edit self, step: Int) {
+  @go_to(step)
+  @is_playing = false
+}
+
+// Makes the move in the model, and has the player make it in the game.
+fn Model.make(edit self, move: Move, edit you: Player, edit rng: Rng) {
+  count = rng.between(1, 9)
+  match move {
+    :forward => {
+      you.press(right.repeat(count))
+      @pause_at(@shown.now + count)
+    }
+    :back => {
+      you.press(left.repeat(count))
+      @pause_at(@shown.now - count)
+    }
+    :start => {
+      you.press("s")
+      @pause_at(0)
+    }
+    :end => {
+      you.press("e")
+      @pause_at(119)
+    }
+    :to_mark => {
+      you.press("d")
+      if @robots().mark is some(at) { @pause_at(at) }
+    }
+    :space => {
+      you.press(" ")
+      @is_playing = not @is_playing
+      if @is_playing and @shown.now == 119 { @go_to(0) }
+    }
+    :wait => for _ in 0..count {
+      you.wait(1)
+      if @is_playing { @go_to(@shown.now + 1) }
+      if @shown.now == 119 or @robots().mark == @shown.now { @is_playing = false }
+    }
+    :next_room => {
+      you.press("\t")
+      @shelved.push(@shown)
+      (@shown, @is_playing) = (@shelved.remove(0), false)
+    }
+    :drop_box => @drop_box(edit you, List.filled_by(count % 3, _ => Heading.all[rng.below(4)]))
+    :remove_box => {
+      you.press("bx{escape}")
+      @is_playing = false
+      if @shown.boxes[@shown.now] is not none { @move_box(none) }
+    }
+    :pick_any => @pick(edit you, all_habits()[rng.below(80)])
+    :pick_from_secret => @pick(edit you, copy @secret[@selected % @secret.size])
+    :select_previous => {
+      you.press(up)
+      @selected = max(@selected - 1, 0)
+    }
+    :select_next => {
+      you.press(down)
+      @select_next()
+    }
+    :erase => {
+      you.press("x")
+      if @selected < @habits.size { @habits.remove(@selected) }
+    }
+    :raise => {
+      you.press("u")
+      if 0 < @selected < @habits.size {
+        @selected -= 1
+        @habits.swap(@selected, @selected + 1)
+      }
+    }
+    :take_test => {
+      you.press("t")
+      if not @habits.is_empty() { @take_test(edit you) }
+    }
+  }
+}
+
+fn Model.select_next(edit self) { @selected = min(@selected + 1, min(@habits.size, 4)) }
+
+// The aim starts on the tile ahead of the vacuum, and stops at the walls.
+fn Model.drop_box(edit self, edit you: Player, ways: [Heading]) {
+  vacuum = copy @robots().vacuum[@shown.now]
+  var aim: Spot = vacuum.spot
+  for way in [vacuum.heading] + ways { aim = aim.toward(way) else aim }
+
+  you.press("b{ways.map(way => [up, right, down, left][Int(way)]).join("")}\r{escape}")
+  @is_playing = false
+  if aim != vacuum.spot and @shown.room.is_open(aim) { @move_box(aim) }
+}
+
+fn Model.move_box(edit self, box: Spot?) {
+  for at in @shown.now..120 { @shown.boxes[at] = box }
+  (@shown.watched, @is_playing) = (@shown.now, true)
+}
+
+// The menu opens on the selected habit, or else on the first choice in each column.
+fn Model.pick(edit self, edit you: Player, wanted: Habit) {
+  if @selected == @habits.size { @habits.push(player.bump_left) }
+  was = @habits[@selected]
+  moves = [
+    Int(wanted.timing) - Int(was.timing),
+    Int(wanted.lamp) - Int(was.lamp),
+    Int(wanted.turn) - Int(was.turn),
+  ]
+
+  you.press("\r{moves.map(by => (if by < 0 { up } else { down }).repeat(by.abs())).join(right)}\r")
+  (@habits[@selected], @is_playing) = (wanted, false)
+  @select_next()
+}
+
+fn Model.take_test(edit self, edit you: Player) {
+  :testing(trial, _) = copy you.state.mode else panic("t starts a test")
+  expect trial.rooms.size == 3
+  for place in trial.rooms {
+    expect @seen.all(other => other.furniture != place.furniture)
+    @seen.push(place)
+  }
+
+  you.press("\r")
+  for place in trial.rooms {
+    whole_run = Scene { room: place, boxes: no_boxes, watched: 119 }
+    if whole_run.robots(@secret, @habits).mark is some(at) {
+      expect you.screen().contains("Not yet!")
+      you.press("\r")
+      @shelved.push(@shown)
+      @shown = Scene { room: place }
+      return @pause_at(at)
+    }
+  }
+
+  @is_solved = true
+}
+
+test "the game agrees with a plain model, whatever the player does" (seed: u32) {
+  set_time_limit(120s)
+  var rng = random.new(seed)
+  number = rng.between(1, 7)
+  var you = Player.new(seed, number)
+  home = copy you.state.puzzle.home
+  var model = Model { secret: secret_of(seed, number), shown: Scene { room: home }, seen: [home] }
+  for _ in 0..80 {
+    model.make(Move.all[rng.below(Move.all.size)], edit you, edit rng)
+    screen = you.screen()
+    expect screen.contains("Solved!") == model.is_solved
+    expect screen.contains("What the vacuum was thinking") == model.is_solved
+    expect you.state.guess.habits == model.habits
+    if model.is_solved { return }
+
+    expect screen.contains(", paused") != model.is_playing
+    model.shown.expect_on(screen, model.robots())
+  }
+}
