@@ -1,6 +1,9 @@
 // Whole games, played through the keys and the screen.
 import ./habit { Turn }
-import ./player { Player, bump_left, right, secret_of }
+import ./judge
+import ./player { Player, bump_left, escape, right, secret_of }
+import ./room { Room }
+import ./scene { Scene }
 import ./senses { Lamp }
 
 test "every level is won by picking its secret from the menu" {
@@ -30,6 +33,61 @@ test "a habit counts in every slot, whether it's the one that's needed or the on
   you.press("t\r")
   expect you.state.guess.habits.size == slot
   expect you.screen().contains(if is_right { "Solved!" } else { "Not yet!" })
+}
+
+// Finds a first case, and a habit too many, that fail in this one of the test's rooms.
+fn failing_in(wanted: Size) -> (u32, List<Habit>, List<Room>) {
+  for seed in 0..50 {
+    var dealt = Puzzle.new(u32(seed), 1)
+    (secret, rooms) = (secret_of(u32(seed), 1), dealt.take_test([]).rooms)
+    for extra in habit.all_habits() {
+      if judge.verdict(rooms, secret, secret + [extra]) is :failed(at, _) and at == wanted {
+        return (u32(seed), secret + [extra], rooms)
+      }
+    }
+  }
+
+  panic("no guess fails in that room")
+}
+
+test "a test is acted out room by room, as far as the step where it fails" {
+  set_time_limit(120s)
+  last_room = each(0..3)
+  (seed, habits, rooms) = failing_in(last_room)
+  secret = secret_of(seed, 1)
+  var you = Player.new(seed)
+  for one in habits { you.add_habit(one) }
+  you.press("t")
+  for number, place in rooms[..last_room + 1] {
+    for at in 0..120 {
+      shown = Scene { room: place, now: at, watched: at }
+      (screen, robots) = (you.screen(), shown.robots(secret, habits))
+      expect screen.contains("room {number + 1} of 3") and screen.count("Room passed") == number
+      shown.expect_on(screen, robots, has_footer: false)
+      you.wait(1)
+      if robots.mark == at { break }
+    }
+  }
+
+  expect you.screen().contains("Not yet!") and you.state.study.room == rooms[last_room]
+}
+
+test "a test that's passed is acted out in the rooms that were judged" {
+  var you = Player.new()
+  you.add_habit(bump_left)
+  you.press("t")
+  :testing(trial, _) = copy you.state.mode else panic("t starts a test")
+  for place in trial.rooms {
+    expect you.state.study.room == place
+    you.wait(120)
+  }
+}
+
+test "once the secret has been shown, there's no test to win with it" {
+  var you = Player.new()
+  you.add_habit(bump_left)
+  you.press("gy{each("t", "\rt", "?\rt", "{escape}t", "b{escape}t")}\r")
+  expect you.state.puzzle.status == :given_up and you.state.puzzle.tests_taken == 0
 }
 
 // Returns what a row of the tape has in its newest column.

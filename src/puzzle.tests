@@ -14,3 +14,8 @@ test "the secret is hidden until it's found, and each test has new rooms" {
   expect second.verdict is :passed and dealt.answer() == secret and dealt.tests_taken == 2
   expect Set.of([dealt.home] + first.rooms + second.rooms).size == 7
 }
+
+test "test rooms are dealt without looking at the guess" (guess: Habits) {
+  var one = Puzzle.new(3, 2), other = Puzzle.new(3, 2)
+  expect one.take_test(guess).rooms == other.take_test(copy other.secret).rooms
+}

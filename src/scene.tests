@@ -21,7 +21,7 @@ pub fn Scene.robots(self, secret: [Habit], habits: [Habit]) -> Robots {
   Robots { vacuum, ghost, mark: none }
 }
 
-pub fn Scene.expect_on(self, screen: Str, robots: Robots) {
+pub fn Scene.expect_on(self, screen: Str, robots: Robots, has_footer: Bool = true) {
   lines = screen.lines()
   expect lines[1].contains("step {@now + 1} of 120")
   for lamp in Lamp.all {
@@ -34,7 +34,7 @@ pub fn Scene.expect_on(self, screen: Str, robots: Robots) {
   }
 
   @expect_tape(robots, lines[12], lines[13..19].map(line => line.char_list()))
-  @expect_footer(robots, lines[21])
+  if has_footer { @expect_footer(robots, lines[21]) }
 }
 
 fn text_of(cells: [Char]) -> Text { cells.map(cell => "{cell}").join("") }

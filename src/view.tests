@@ -194,7 +194,7 @@ test "there's no test without a ghost, and the habits can't change during one" {
 
 test "giving up asks first, and then shows the secret without a win" {
   var you = Player.new()
-  you.press("gn")
+  you.press("g\rn")
   expect not you.screen().contains("every bump") and you.state.puzzle.status == :open
   you.press("gy")
   expect you.screen().contains("every bump") and not you.screen().contains("Solved")
