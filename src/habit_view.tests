@@ -1,4 +1,5 @@
-import ./player { Player, bump_left, down, escape, left, up }
+import ./level
+import ./player { Player, bump_left, down, escape, habits_listed, in_words, left, secret_of, up }
 
 const rug_around = Habit { timing: :second, lamp: :rug, turn: :around }
 
@@ -10,6 +11,12 @@ test "every habit can be picked from the menu, and is listed in full" {
 
   words = you.screen().words().list().join(" ")
   expect words.contains("{wanted.timing.words} {wanted.lamp.name} → {wanted.turn.words}")
+  expect words.contains(in_words(wanted))
+
+  // The menu points at those same words when it's opened on the habit.
+  you.press("{up}\r")
+  parts = [wanted.timing.words, wanted.lamp.name, wanted.turn.words]
+  expect parts.all(part => you.screen().contains("»{part} ")) and you.screen().count("»") == 3
 }
 
 test "the menu opens on the selected habit and explains it, and Esc leaves it as it was" {
@@ -53,4 +60,12 @@ test "no habit's explanation is cut off" {
   you.add_habit(Habit { timing: each(Timing.all), lamp: each(Lamp.all), turn: :straight })
   you.press("{up}\r")
   expect not you.screen().contains("…")
+}
+
+test "a case shows its own clue, and at its end the whole secret in order" {
+  number = each(1..=7)
+  var you = Player.new(2, number)
+  expect you.screen().contains(level.Level.all[number - 1].clue)
+  you.press("gy")
+  expect habits_listed(you.screen().lines()[13..19]) == secret_of(2, number).map(in_words)
 }

@@ -2,7 +2,7 @@
 // checks the whole screen after each move.
 import random { Rng }
 import ./habit { Habit, all_habits }
-import ./player { Player, down, escape, left, right, secret_of, up }
+import ./player { Player, down, escape, habits_listed, in_words, left, right, secret_of, up }
 import ./robot { no_boxes }
 import ./room { Heading, Room, Spot }
 import ./scene { Robots, Scene }
@@ -38,6 +38,13 @@ type Move =
   | take_test
 
 fn Model.robots(self) -> Robots { @shown.robots(@secret, @habits) }
+
+fn Model.slots(self) -> List<Text> {
+  var slots = @habits.map(in_words)
+  if slots.size < 5 { slots.push("(add a habit)") }
+  slots[@selected] = "» {slots[@selected]}"
+  slots
+}
 
 fn Model.go_to(edit self, step: Int) {
   @shown.now = step.clamp(0, 119)
@@ -194,6 +201,7 @@ test "the game agrees with a plain model, whatever the player does" (seed: u32) 
     if model.is_solved { return }
 
     expect screen.contains(", paused") != model.is_playing
+    expect habits_listed(screen.lines()[5..11]) == model.slots()
     model.shown.expect_on(screen, model.robots())
   }
 }

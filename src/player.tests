@@ -48,6 +48,37 @@ pub fn Player.add_habit(edit self, wanted: Habit) {
   @press("\r{columns.join(right)}\r")
 }
 
+// Returns the lines that list habits, in order and with single spaces, such as "» every bump → turn
+// left".
+pub fn habits_listed(lines: [Str]) -> List<Text> {
+  lines
+    .flat_map(line => line.split_text("│").list())
+    .filter(
+      cell => cell.contains("→") and not cell.contains("otherwise") or cell.contains("(add a")
+    )
+    .map(cell => cell.words().list().join(" "))
+}
+
+// These words aren't taken from the game's tables, so that a slip there shows.
+pub fn in_words(one: Habit) -> Text {
+  timing = match one.timing {
+    :each_time => "every"
+    :second => "every 2nd"
+    :third => "every 3rd"
+    :later => "step after"
+    :ending => "end of"
+  }
+
+  turn = match one.turn {
+    :left => "turn left"
+    :right => "turn right"
+    :around => "reverse"
+    :straight => "go straight"
+  }
+
+  "{timing} {one.lamp.name} → {turn}"
+}
+
 // Gives up in another game with the same seed.
 pub fn secret_of(seed: u32, number: Int) -> List<Habit> {
   var spy = Player.new(seed, number)

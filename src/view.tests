@@ -213,6 +213,28 @@ test "the help fits the screen, and the vacuum waits while it's open" {
   expect you.screen().contains("step 2 of")
 }
 
+test "the help gives the rules that rulebook.stet states" {
+  var you = Player.new()
+  you.press("?")
+  expect you.screen()
+    .words()
+    .list()
+    .join(" ")
+    .contains(
+      each(
+        "│ bump its last drive was blocked │",
+        "│ rug it's on a rug │",
+        "│ crumbs it has just sucked up crumbs │",
+        "│ wall something solid was on its left as it arrived │",
+        "│ every on each step that the lamp is lit │",
+        "│ every 2nd when the lamp is lit and its count is 2, 4 or 6 │",
+        "│ every 3rd when the lamp is lit and its count is 3 or 6 │",
+        "│ step after when the lamp was lit on the step before │",
+        "│ end of when the lamp was lit on the step before, and now isn't │",
+      )
+    )
+}
+
 test "every tile and every column of the tape is true, through a whole run and back" {
   set_time_limit(120s)
   number = each(2, 4, 7)
