@@ -46,6 +46,23 @@ test "a level's clue is true of its secrets" {
   }
 }
 
+test "the vacuum keeps getting around in every room that's dealt" {
+  set_time_limit(120s)
+  var rng = random.new(each(0..4))
+  secret = random_secret(edit rng, each(Level.all))
+  for _ in 0..10 {
+    spots = drive(fresh_room(edit rng, secret, []), no_boxes, secret).map(step => step.spot)
+    expect Set.of(spots).size >= 32
+    for at in 0..120 by 20 { expect Set.of(spots[at..at + 20]).size >= 8 }
+    for at in 0..116 { expect Set.of(spots[at..at + 5]).size > 1 }
+  }
+}
+
+test "the levels bring in the menu's choices a few at a time" {
+  allowed = Level.all.map(level => all_habits().count(one => level.allows(one)))
+  expect allowed == [9, 9, 27, 36, 48, 60, 80]
+}
+
 test "a room that was seen is passed over, even if it's drawn again" {
   var rng = random.new(1), same_rng = random.new(1)
   first = fresh_room(edit rng, [bump_left], [])

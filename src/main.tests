@@ -2,6 +2,8 @@
 import sockets { FakeSignals }
 import system { FakeEnv, FakeLog, FakeStdin, FakeStdout }
 import unix { FakeTerminal }
+import extra/tui
+import ./player { Player }
 
 with Env = FakeEnv.new(),
   Log = FakeLog.new(),
@@ -24,6 +26,22 @@ test "the game opens on its help, and says how to come back to the case that was
   Stdin.after(1s, "\rgynq")
   expect main() == 0 and Stdout.out.contains("How")
   expect Stdout.out.contains("vacuum --seed 42 --case 4")
+}
+
+test "a seed and a case lead back to the game that had reached that case" {
+  run_as_written()
+  Env.arguments = ["--seed", "42", "--case", "3"]
+  Stdin.after(1s, "\rgy")
+  Stdin.after(2s, "q")
+  expect main() == 0
+
+  // This is the last screen before the terminal was put back.
+  var shown = tui.Pane.new(80, 24, 0)
+  _ = shown.push(Stdout.out.cut_bytes("\x1b[?1049l").0)
+  var you = Player.new(42)
+  you.press("gyngyngy")
+  you.wait(3)  // The vacuum took three steps in the second before the q.
+  expect shown.frame(0).text().words().list() == you.screen().words().list()
 }
 
 test "a case or a seed that's out of range is refused" {
