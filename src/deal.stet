@@ -86,7 +86,6 @@ pub proof fn no_habit_can_be_left_out(place: Room, secret: Habits, at: Size) {
 
   spec trail = drive(place, no_boxes, secret)
   spec others = secret.without(at)
-  prove turns_missed(trail, others) >= 3
   if trail.find_where(step => rulebook.picked_turn(others, step.senses) != step.turn)
       is some(step) {
     robot.only_a_turn_parts_them(place, no_boxes, secret, others, step)
