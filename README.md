@@ -44,7 +44,7 @@ The help page's rules are written out again in src/rulebook.stet, which calls no
 - The ghost drives by all of your habits, with the menu's in the selected slot while that's open, and meets the same room and box as the vacuum.
 - The step that's marked is the first where the two robots differ, and there they have the same lamps and take different turns. It's never beyond the steps that you've watched, and playing pauses at it. If there's no mark, they agree as far as you've watched.
 - A test judges all of your habits. It's passed exactly when the ghost matches every step in its three rooms, and that solves the case. The secret itself passes, and so does any phrasing that makes the same turns there. One wrong turn fails.
-- A secret has one to four habits, so it fits in your slots, and it stays the same for the whole case.
+- A secret has one to four habits, so it fits in your slots, and neither a test nor giving up changes it.
 
 ## What's checked as it runs
 Each room is drawn again until it passes a check. It's proved that a room that passes hasn't been dealt before in this case, and that at three steps or more the vacuum would turn another way without any one of its habits. So a ghost that has the secret less one habit fails in every room. That dealing ever finds a secret and such rooms is only tested.

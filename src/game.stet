@@ -159,6 +159,10 @@ pub fn Game.pick_up_box(edit self) {
 // The player goes on aiming if the box can't go there.
 pub fn Game.drop_box(edit self, spot: Spot) {
   claim @has_same_past(old self)
+  claim if not rulebook.is_solid(spot.column, spot.row, @study.room, none)
+      and @puzzle.vacuum_trail(@study)[@study.now].spot != spot {
+    @study.box() == spot
+  }
 
   if @puzzle.drop_box(edit @study, spot) { @resume() }
 }
@@ -199,7 +203,7 @@ pub fn Game.start_test(edit self) {
     trial.rooms.size == 3
       and (every place in trial.rooms { not (old @puzzle).has_dealt(place) })
       and (trial.verdict is :passed)
-        == (every place in trial.rooms { @puzzle.is_matched_in(place, @guess.habits) })
+        == (every place in trial.rooms { (old @puzzle).is_matched_in(place, @guess.habits) })
       and @puzzle.status == if trial.verdict is :passed { :solved } else { old @puzzle.status }
   }
 
