@@ -1,3 +1,4 @@
+import ./habit { Habit }
 import ./player { Player, bump_left, bump_right, down, escape, left, right, secret_of, up }
 import ./scene { Scene }
 
@@ -119,6 +120,14 @@ test "the ghost meets the box too" {
   you.add_habit(bump_left)
   you.press("bbe")
   expect you.screen().contains("Your ghost matches as far as step 120.")
+}
+
+test "a box that's dropped on a stuck ghost is seen when the vacuum bumps into it" {
+  var you = Player.new(53)
+  you.add_habit(Habit { timing: :each_time, lamp: :rug, turn: :left })
+  you.press("{right.repeat(8)}bb{right}")
+  expect you.screen().contains("● bump")
+  expect ["△", "▷", "▽", "◁"].any(ghost => you.screen().contains("B{ghost}X"))
 }
 
 test "the box can't be dropped on the vacuum or on furniture" {
