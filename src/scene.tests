@@ -40,10 +40,11 @@ pub fn Scene.expect_on(self, screen: Str, robots: Robots, has_footer: Bool = tru
 fn text_of(cells: [Char]) -> Text { cells.map(cell => "{cell}").join("") }
 
 fn Scene.expect_tile(self, robots: Robots, spot: Spot, tile: Str) {
-  if @robot_tile(robots, spot) is some(wanted) {
+  // The box comes first, since the vacuum's bumps make no sense if anything hides it.
+  if @boxes[@now] == spot {
+    expect tile == "B{@ghost_on(robots, spot) else "O"}X"
+  } else if @robot_tile(robots, spot) is some(wanted) {
     expect tile == wanted
-  } else if @boxes[@now] == spot {
-    expect tile == "BOX"
   } else if robots.mark is some(mark) and robots.vacuum[mark].spot == spot {
     expect tile == " × "
   } else if not @room.is_open(spot) {
@@ -55,11 +56,16 @@ fn Scene.expect_tile(self, robots: Robots, spot: Spot, tile: Str) {
   }
 }
 
+// Returns the ghost's arrow, if it's on that tile.
+fn Scene.ghost_on(self, robots: Robots, spot: Spot) -> Text? {
+  ghost = (try robots.ghost)[@now]
+  if ghost.spot == spot { ["△", "▷", "▽", "◁"][Int(ghost.heading)] } else { none }
+}
+
 fn Scene.robot_tile(self, robots: Robots, spot: Spot) -> Text? {
   vacuum = robots.vacuum[@now]
   arrow = ["▲", "►", "▼", "◄"][Int(vacuum.heading)]
-  if robots.ghost is some(trail) and trail[@now].spot == spot {
-    ghost_arrow = ["△", "▷", "▽", "◁"][Int(trail[@now].heading)]
+  if robots.ghost is some(trail) and @ghost_on(robots, spot) is some(ghost_arrow) {
     if vacuum.spot != spot { return "({ghost_arrow})" }
     if vacuum.heading == trail[@now].heading { return "({arrow})" }
     return if robots.mark == @now { "{arrow}×{ghost_arrow}" } else { "{arrow} {ghost_arrow}" }

@@ -1,5 +1,7 @@
-import ./habit { Habit }
+import ./habit { Habit, Habits }
 import ./player { Player, bump_left, bump_right, down, escape, left, right, secret_of, up }
+import ./robot { StepIndex }
+import ./room { whole_floor }
 import ./scene { Scene }
 
 test "the vacuum roams by itself, and leaves a trail" {
@@ -263,5 +265,27 @@ test "every tile and every column of the tape is true, through a whole run and b
     shown.now = at
     shown.expect_on(you.screen(), shown.robots(secret, habits))
     you.press(left)
+  }
+}
+
+test "the box is in plain sight on any tile, whatever else is there" (
+  seed: u32,
+  habits: Habits,
+  step: StepIndex,
+) {
+  set_time_limit(120s)
+  secret = secret_of(seed, 2)
+  var you = Player.new(seed, 2)
+  for one in habits { you.add_habit(one) }
+  you.state.pause_at(step)
+
+  // Each drop replaces the one before.
+  var shown = Scene { room: you.state.puzzle.home, now: step, watched: step }
+  vacuum = copy shown.robots(secret, habits).vacuum[step]
+  for spot in whole_floor.spots() {
+    if spot == vacuum.spot or not shown.room.is_open(spot) { continue }
+    you.state.drop_box(spot)
+    for at in step..120 { shown.boxes[at] = spot }
+    shown.expect_on(you.screen(), shown.robots(secret, habits))
   }
 }
