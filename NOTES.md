@@ -17,7 +17,7 @@
 - A robot turns and drives in the same step, and "reverse" turns it round.
 - A secret has one to four habits, and the player has five slots.
 - A lamp is counted whenever it's lit, whichever habit decides.
-- The ghost appears with its first habit, and there's no test without one. It has its own lamps and crumbs, meets the same box, and passes through the vacuum. Once the two have parted, the box may be dropped on the ghost, which can drive out of it.
+- The ghost appears with its first habit, and there's no test without one. It has its own lamps and crumbs, meets the same box, and passes through the vacuum. Once the two have parted, the box may be dropped on the ghost, which can drive out of it. Until it does, the tile shows both, as in `B▷X`.
 - Playing pauses at the first disagreement. Nothing is marked beyond the steps that have been watched.
 - Each room has one box. Moving or removing it holds from the current step to the end, replaces any later moves, and wipes the tape after that step. Test rooms have no box.
 - Test rooms are dealt without looking at the guess, so a guess that differs from the secret only in ways that they don't bring out still wins. A failed test costs nothing but its count.

@@ -79,6 +79,7 @@ pub fn panel(shown: Study, runs: Runs, aim: Spot?) {
         edit frame,
         vacuum,
         runs.ghost.map(ghost => ghost[shown.now]),
+        shown.box(),
         runs.mark == shown.now,
       )
       if aim is some(spot) { draw_aim(edit frame, spot) }
@@ -91,15 +92,17 @@ fn draw_aim(edit frame: Frame, spot: Spot) {
   frame.put(spot.column * tile_width + 2, spot.row, "«", solid(box_color))
 }
 
-// When the two robots are on one tile, they share its three cells.
-fn draw_robots(edit frame: Frame, vacuum: Step, ghost_step: Step?, is_marked: Bool) {
+// When the ghost is on one tile with the vacuum or the box, they share its three cells.
+fn draw_robots(edit frame: Frame, vacuum: Step, ghost_step: Step?, box: Spot?, is_marked: Bool) {
   (vacuum_style, ghost_style) = (solid(look.vacuum_color), solid(look.ghost_color))
   arrow = vacuum_arrow(vacuum.heading)
   put_tile(edit frame, vacuum.spot, "[{arrow}]", vacuum_style)
 
   ghost = ghost_step else return
-  (column, row) = (vacuum.spot.column * tile_width, vacuum.spot.row)
-  if ghost.spot != vacuum.spot {
+  (column, row) = (ghost.spot.column * tile_width, ghost.spot.row)
+  if box == ghost.spot {
+    frame.put(column + 1, row, ghost_arrow(ghost.heading), ghost_style)
+  } else if ghost.spot != vacuum.spot {
     put_tile(edit frame, ghost.spot, "({ghost_arrow(ghost.heading)})", ghost_style)
   } else if ghost.heading == vacuum.heading {
     frame.put(column, row, "( )", ghost_style)
