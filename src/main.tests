@@ -28,6 +28,17 @@ test "the game opens on its help, and says how to come back to the case that was
   expect Stdout.out.contains("vacuum --seed 42 --case 4")
 }
 
+test "the command for coming back is accepted, even after the highest case" {
+  run_as_written()
+  Env.arguments = ["--seed", "42", "--case", "4294967295"]
+  Stdin.after(1s, "\rgynq")
+  expect main() == 0
+
+  printed = Stdout.out.utf8_lossy()
+  command = printed.cut_text("To come back to this case: vacuum").1 else panic("it's printed")
+  expect cli.parse<Options>("vacuum", command.words().list()) succeeds
+}
+
 test "a seed and a case lead back to the game that had reached that case" {
   run_as_written()
   Env.arguments = ["--seed", "42", "--case", "3"]
