@@ -11,8 +11,8 @@ pub table Level | title: Str            | habit_count: Size | clue: Str {
   eccentric     | "The Eccentric"       | 4                 | "It has four habits, which could be anything on the menu."
 }
 
-// Cases are numbered from 1, and the last level goes on for as long as the player likes.
-pub type CaseNumber = Int where it >= 1
+// The game and `--case` share this type, so any case that's reached can be come back to.
+pub type CaseNumber = Int where 1 <= it <= 4_294_967_295
 
 pub fn Level.of_case(number: CaseNumber) -> Level { Level.all[min(number, Level.all.size) - 1] }
 

@@ -7,14 +7,13 @@ import screen_io { ScreenIo }
 import terminal
 import extra/term_ui as ui
 import ./game { Game }
+import ./level { CaseNumber }
 import ./view
-
-type FirstCase = u32 where it >= 1
 
 // What Is the Vacuum Thinking: watch a robot vacuum, and work out its secret habits.
 data Options {
-  seed: u32?,                 // deal the same cases as another game with this seed
-  first_case: FirstCase = 1,  // begin at this case. They get harder up to case 7
+  seed: u32?,                  // deal the same cases as another game with this seed
+  first_case: CaseNumber = 1,  // begin at this case. They get harder up to case 7
 }
 
 Options is cli.Cli { seed as "--seed N", first_case as "--case N" }
