@@ -22,4 +22,5 @@
 - Each room has one box. Moving or removing it holds from the current step to the end, replaces any later moves, and wipes the tape after that step. Test rooms have no box.
 - Test rooms are dealt without looking at the guess, so a guess that differs from the secret only in ways that they don't bring out still wins. A failed test costs nothing but its count.
 - A room is dealt only if the vacuum keeps getting around in it, when there's no box: it visits at least 32 tiles, at least 8 in each sixth of the run, and never spends more than 4 steps in a row on one.
+- Case numbers go up to 4294967295, and the case after that is case 7 again.
 - In a window smaller than 80 by 24, the game waits.

@@ -256,4 +256,4 @@ pub fn Game.give_up(edit self) {
   @mode = :case_closed
 }
 
-pub fn Game.next_case(edit self) { self = Game.new(@seed, @puzzle.number + 1) }
+pub fn Game.next_case(edit self) { self = Game.new(@seed, level.case_after(@puzzle.number)) }

@@ -14,6 +14,11 @@ pub table Level | title: Str            | habit_count: Size | clue: Str {
 // The game and `--case` share this type, so any case that's reached can be come back to.
 pub type CaseNumber = Int where 1 <= it <= 4_294_967_295
 
+// The last level goes on for as long as the player likes, so it starts over if the numbers run out.
+pub fn case_after(number: CaseNumber) -> CaseNumber {
+  CaseNumber.of(number + 1) else Level.all.size
+}
+
 pub fn Level.of_case(number: CaseNumber) -> Level { Level.all[min(number, Level.all.size) - 1] }
 
 // Returns whether a secret at this level may include the habit.

@@ -36,7 +36,7 @@ test "the command for coming back is accepted, even after the highest case" {
 
   printed = Stdout.out.utf8_lossy()
   command = printed.cut_text("To come back to this case: vacuum").1 else panic("it's printed")
-  expect cli.parse<Options>("vacuum", command.words().list()) succeeds
+  expect cli.parse<Options>("vacuum", command.words().list()) == Options { seed: 42, first_case: 7 }
 }
 
 test "a seed and a case lead back to the game that had reached that case" {
@@ -56,8 +56,12 @@ test "a seed and a case lead back to the game that had reached that case" {
 }
 
 test "a case or a seed that's out of range is refused" {
-  Env.arguments =
-    each(["--case", "0"], ["--seed", "-1"], ["--seed", "4294967296"]).map(word => "{word}")
+  Env.arguments = each(
+    ["--case", "0"],
+    ["--case", "4294967296"],
+    ["--seed", "-1"],
+    ["--seed", "4294967296"],
+  ).map(word => "{word}")
   expect main() == 2
 }
 
