@@ -197,6 +197,7 @@ pub fn Game.has_ghost(self) -> Bool { not @guess.habits.is_empty() }
 
 pub fn Game.start_test(edit self) {
   claim @guess == old @guess and @mode is :testing(_, 0)
+  claim @puzzle.has_same_secret(old @puzzle)
 
   // All of the player's habits are judged, in three new rooms, and only a pass solves the case.
   claim if @mode is :testing(trial, _) {
@@ -220,6 +221,8 @@ fn Game.enter_test_room(edit self, trial: Trial, at: Size) {
 }
 
 pub fn Game.tick_test(edit self, trial: Trial, at: Size) {
+  claim @puzzle == old @puzzle
+
   if (at, @study.now) == end_of(trial) {
     @finish_test(trial)
   } else if @study.is_at_end() {
@@ -230,7 +233,7 @@ pub fn Game.tick_test(edit self, trial: Trial, at: Size) {
 }
 
 pub fn Game.finish_test(edit self, trial: Trial) {
-  claim @puzzle.status == old @puzzle.status
+  claim @puzzle == old @puzzle
   claim match trial.verdict {
     :passed => @mode is :case_closed
     :failed(at, step) =>
@@ -252,6 +255,8 @@ fn end_of(trial: Trial) -> (Size, StepIndex) {
 }
 
 pub fn Game.give_up(edit self) {
+  claim @puzzle.status is :given_up and @puzzle.has_same_secret(old @puzzle)
+
   @puzzle.give_up()
   @mode = :case_closed
 }

@@ -138,6 +138,8 @@ pub spec fn Puzzle.is_matched_in(self, place: Room, guess: [Habit]) -> Bool {
 
 pub spec fn Puzzle.has_dealt(self, place: Room) -> Bool { @rooms.has(place) }
 
+pub spec fn Puzzle.has_same_secret(self, other: Puzzle) -> Bool { @secret == other.secret }
+
 pub fn Puzzle.give_up(edit self) { @status = :given_up }
 
 // Returns the secret, once the case is over.
