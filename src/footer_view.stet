@@ -42,7 +42,7 @@ pub fn draw(state: Game, runs: Runs) {
     }
     :giving_up => {
       ui.label(" Give up on this case, and see what the vacuum was thinking?", style: strong)
-      ui.label("")
+      ui.label(" Giving up earns no stars.")
       key_line(["y give up", "n keep trying"])
     }
     :case_closed => {
@@ -59,7 +59,10 @@ fn outcome_lines(state: Game, runs: Runs) {
       " Solved! Your ghost matched every step in all {test_room_count} rooms.",
       style: look.correct,
     )
-    ui.label(" It took you {state.puzzle.tests_taken.with_noun("test", "tests")}.")
+    tests = state.puzzle.tests_taken.with_noun("test", "tests")
+    ui.label(
+      " It took you {tests}. You've earned {state.puzzle.stars().with_noun("star", "stars")}."
+    )
   } else {
     ui.label(" The vacuum wins this one. Play the run again to see its habits at work.")
     if state.has_ghost() { ghost_line(state, runs) } else { ui.label("") }

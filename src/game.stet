@@ -6,6 +6,7 @@ import ./puzzle { Puzzle, Trial, test_room_count }
 import ./robot { StepIndex, Trail, drive, first_disagreement, last_step }
 import ./room { Spot }
 import ./rulebook
+import ./stars { Stars }
 import ./study { Study }
 
 pub type Mode =
@@ -194,6 +195,11 @@ pub fn Game.next_room(edit self) {
 }
 
 pub fn Game.has_ghost(self) -> Bool { not @guess.habits.is_empty() }
+
+// The stars mustn't give away a test that's still being acted out.
+pub fn Game.stars_on_screen(self) -> Stars {
+  if @mode is :testing(_, _) { @puzzle.stars_before_last_test() } else { @puzzle.stars() }
+}
 
 pub fn Game.start_test(edit self) {
   claim @guess == old @guess and @mode is :testing(_, 0)

@@ -1,6 +1,7 @@
 // The colors and small pieces of text that the views share.
 import extra/tui { Color, Run, Style }
 import ./senses { Lamp }
+import ./stars { Stars, max_stars }
 
 pub const vacuum_color: Color = :numbered(44)
 pub const ghost_color: Color = :numbered(177)
@@ -18,3 +19,7 @@ pub table lamp_color(lamp: Lamp) -> Color {
 }
 
 pub fn run(text: Str, style: Style = Style {}) -> Run { Run { text, style } }
+
+pub fn star_run(count: Stars) -> Run {
+  run("★".repeat(count) + "☆".repeat(max_stars - count), Style { color: :numbered(220) })
+}

@@ -12,6 +12,14 @@ pub const left = "\x1b[D"
 
 pub const bump_left = Habit { timing: :each_time, lamp: :bump, turn: :left }
 pub const bump_right = Habit { ..bump_left, turn: :right }
+pub const rug_reverse = Habit { timing: :each_time, lamp: :rug, turn: :around }
+
+// This solves case 4 of seed 11.
+pub const wallflower: List<Habit> = [
+  Habit { timing: :third, lamp: :bump, turn: :left },
+  Habit { timing: :second, lamp: :rug, turn: :right },
+  Habit { timing: :each_time, lamp: :wall, turn: :right },
+]
 
 pub data Player { state: Game, session: ui.Session }
 
@@ -31,6 +39,15 @@ pub fn Player.screen(edit self) -> Text {
 pub fn Player.press(edit self, keys: Str) {
   @session.send_keys(keys, uses_alt: false)
   _ = @screen()
+}
+
+// Reads the stars from the top line.
+pub fn Player.stars(edit self) -> Int { stars_on(@screen()) }
+
+pub fn stars_on(screen: Str) -> Int {
+  title = screen.lines()[0]
+  expect title.count("★") + title.count("☆") == 3
+  title.count("★")
 }
 
 // Lets the timers run this many times.

@@ -7,6 +7,7 @@ import ./level { CaseNumber, Level }
 import ./robot { StepIndex, Trail, drive }
 import ./room { Room, Spot }
 import ./rulebook
+import ./stars { Stars }
 import ./study { Study }
 
 pub const test_room_count = 3
@@ -28,6 +29,7 @@ pub type Puzzle {
   // A test needs a habit, and the player always has a slot to spare.
   claim 1 <= @secret.size <= 4 and @secret.size < habit.max_habits
   claim every place in @rooms { deal.shows_every_habit(place, @secret) }
+  claim if @status is :solved { @tests_taken > 0 }
   claim every method { @secret == old @secret }
 
 // A seed and a number always give the same case.
@@ -39,6 +41,22 @@ pub fn Puzzle.new(seed: u32, number: CaseNumber) -> Puzzle {
 }
 
 pub fn Puzzle.level(self) -> Level { Level.of_case(@number) }
+
+// Returns what an open case is worth, or what a closed one has earned.
+pub fn Puzzle.stars(self) -> Stars {
+  match @status {
+    :open => stars.worth(@tests_taken)
+    :solved => @stars_before_last_test()
+    :given_up => 0
+  }
+}
+
+// Every test before the last one failed, whatever that one's verdict.
+pub fn Puzzle.stars_before_last_test(self) -> Stars {
+  require @tests_taken > 0
+
+  stars.worth(@tests_taken - 1)
+}
 
 pub fn Puzzle.vacuum_trail(self, shown: Study) -> Trail {
   claim rulebook.is_obeyed(result, shown.room, shown.boxes, @secret)

@@ -62,10 +62,11 @@ fn panels(state: Game, runs: Runs) {
 }
 
 fn title_line(state: Game) {
-  ui.row(padding: (1, 0), () => {
+  ui.row(gap: 1, padding: (1, 0), () => {
     ui.label("What Is the Vacuum Thinking", style: Style { color: look.vacuum_color, bold: true })
     ui.spacer()
     ui.label("Case {state.puzzle.number}: {state.puzzle.level().title}", style: strong)
+    ui.styled_text([look.star_run(state.stars_on_screen())], wraps: false)
   })
 }
 
