@@ -2,6 +2,7 @@
 import extra/term_ui as ui
 import ./game { Game, Runs }
 import ./habit_view
+import ./hint_view
 import ./look { muted, run, strong }
 import ./puzzle { test_room_count }
 
@@ -9,7 +10,12 @@ pub fn draw(state: Game, runs: Runs) {
   match state.mode {
     :reading_help => key_line(["enter play", "q quit"])
     :watching => {
-      ui.label(" {state.puzzle.level().clue}")
+      ui.row(() => {
+        ui.label(" {state.puzzle.level().clue}")
+        ui.spacer()
+        key_line(["h hint"])
+      })
+
       ghost_line(state, runs)
       key_line(playback_hints(state, runs) + ["b box"])
       key_line(guess_hints(state) + ["g give up", "? help", "q quit"])
@@ -38,7 +44,18 @@ pub fn draw(state: Game, runs: Runs) {
         style: strong,
       )
       ghost_line(state, runs)
-      key_line(["enter back to work"])
+      key_line(["enter back to work", "h hint"])
+    }
+    :reading_hints => if state.puzzle.has_hints_left() {
+      hint_view.offer()
+      key_line(["y take a hint", "n/esc no thanks"])
+    } else {
+      hint_view.no_offer()
+      key_line(["esc back to work"])
+    }
+    :given_hint(hint) => {
+      hint_view.explain(hint)
+      key_line(["enter back to work", "h hint"])
     }
     :giving_up => {
       ui.label(" Give up on this case, and see what the vacuum was thinking?", style: strong)

@@ -2,7 +2,7 @@
 import ./guess { Guess, Menu }
 import ./habit { Habit }
 import ./level { CaseNumber }
-import ./puzzle { Puzzle, Trial, test_room_count }
+import ./puzzle { Hint, Puzzle, Trial, test_room_count }
 import ./robot { StepIndex, Trail, drive, first_disagreement, last_step }
 import ./room { Spot }
 import ./rulebook
@@ -16,6 +16,8 @@ pub type Mode =
   | aiming(Spot)
   | testing(Trial, room: Size)  // The verdict is in, and the robots are acting it out.
   | test_failed
+  | reading_hints  // Another is on offer, if there's one left.
+  | given_hint(Hint)
   | giving_up
   | case_closed
 
@@ -259,6 +261,8 @@ fn end_of(trial: Trial) -> (Size, StepIndex) {
     :failed(at, step) => (at, step)
   }
 }
+
+pub fn Game.take_hint(edit self) { @mode = :given_hint(@puzzle.take_hint(@guess.habits)) }
 
 pub fn Game.give_up(edit self) {
   claim @puzzle.status is :given_up and @puzzle.has_same_secret(old @puzzle)

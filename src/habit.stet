@@ -20,6 +20,11 @@ pub table Turn | words: Str    | told: Str {
 
 pub data Habit { timing: Timing, lamp: Lamp, turn: Turn }
 
+// A habit without its turn, which is all that a hint tells.
+pub data Pairing { timing: Timing, lamp: Lamp }
+
+pub fn Habit.pairing(self) -> Pairing { Pairing { timing: @timing, lamp: @lamp } }
+
 fn Timing.is_due(self, reading: Reading) -> Bool {
   match self {
     :each_time => reading.is_lit

@@ -2,7 +2,7 @@
 import extra/term_ui as ui
 import extra/tui { Run, Style }
 import ./guess { Guess, Menu, Part }
-import ./habit { Habit, Timing, Turn, max_habits }
+import ./habit { Habit, Pairing, Timing, Turn, max_habits }
 import ./look { muted, run, strong }
 import ./senses { Lamp }
 
@@ -29,14 +29,15 @@ fn cursor(is_selected: Bool) -> Run {
   run(if is_selected { " » " } else { "   " }, strong)
 }
 
-fn habit_runs(one: Habit) -> List<Run> {
+fn habit_runs(one: Habit) -> List<Run> { pairing_runs(one.pairing()) + [run("→ {one.turn.words}")] }
+
+pub fn pairing_runs(pairing: Pairing) -> List<Run> {
   [
-    run("{one.timing.words} "),
-    run(one.lamp.name.pad_end(17 - one.timing.words.size), Style {
-      color: look.lamp_color(one.lamp),
+    run("{pairing.timing.words} "),
+    run(pairing.lamp.name.pad_end(17 - pairing.timing.words.size), Style {
+      color: look.lamp_color(pairing.lamp),
       bold: true,
     }),
-    run("→ {one.turn.words}"),
   ]
 }
 

@@ -22,6 +22,7 @@ pub fn handle(edit state: Game) {
       guess_keys(edit state)
       if ui.is_pressed(:char('b')) { state.pick_up_box() }
       if state.has_ghost() and ui.is_pressed(:char('t')) { state.start_test() }
+      if ui.is_pressed(:char('h')) { state.mode = :reading_hints }
       if ui.is_pressed(:char('g')) { state.mode = :giving_up }
       if ui.is_pressed(:char('?')) { state.mode = :reading_help }
     }
@@ -31,7 +32,18 @@ pub fn handle(edit state: Game) {
       if ui.every("test", test_step_time) { state.tick_test(trial, at) }
       if ui.is_pressed(:enter) { state.finish_test(trial) }
     }
-    :test_failed => if ui.is_pressed(:enter) or ui.is_pressed(:escape) { state.mode = :watching }
+    :test_failed => {
+      if ui.is_pressed(:char('h')) { state.mode = :reading_hints }
+      if ui.is_pressed(:enter) or ui.is_pressed(:escape) { state.mode = :watching }
+    }
+    :reading_hints => {
+      if state.puzzle.has_hints_left() and ui.is_pressed(:char('y')) { state.take_hint() }
+      if ui.is_pressed(:char('n')) or ui.is_pressed(:escape) { state.mode = :watching }
+    }
+    :given_hint(_) => {
+      if ui.is_pressed(:char('h')) { state.mode = :reading_hints }
+      if ui.is_pressed(:enter) or ui.is_pressed(:escape) { state.mode = :watching }
+    }
     :giving_up => {
       if ui.is_pressed(:char('y')) { state.give_up() }
       if ui.is_pressed(:char('n')) or ui.is_pressed(:escape) { state.mode = :watching }

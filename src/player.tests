@@ -76,6 +76,14 @@ pub fn habits_listed(lines: [Str]) -> List<Text> {
     .map(cell => cell.words().list().join(" "))
 }
 
+// Returns the lines of the panel of hints, with single spaces.
+pub fn hints_listed(screen: Str) -> List<Text> {
+  expect screen.lines()[12].contains("Your hints")
+  screen.lines()[13..19]
+    .map(line => line.replace("│", "").words().list().join(" "))
+    .filter(line => not line.is_empty())
+}
+
 // These words aren't taken from the game's tables, so that a slip there shows.
 pub fn in_words(one: Habit) -> Text {
   timing = match one.timing {

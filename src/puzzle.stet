@@ -1,7 +1,7 @@
 // One case. Its secret is private to this module, so the screen can show only what the vacuum does.
 import random { Rng }
 import ./deal
-import ./habit { Habit, Habits }
+import ./habit { Habit, Habits, Pairing }
 import ./judge { Verdict }
 import ./level { CaseNumber, Level }
 import ./robot { StepIndex, Trail, drive }
@@ -14,11 +14,14 @@ pub const test_room_count = 3
 
 pub type Status = open | solved | given_up
 
+pub type Hint = named(Pairing) | nothing_new
+
 pub type Puzzle {
   pub readonly number: CaseNumber,
   pub readonly home: Room,
   pub readonly status: Status = :open,
   pub readonly tests_taken: Size = 0,
+  pub readonly hints: List<Hint> = [],
   // Being a `Habits`, it fits in the player's slots.
   secret: Habits,
   // Every room that has been dealt in this case.
@@ -45,7 +48,7 @@ pub fn Puzzle.level(self) -> Level { Level.of_case(@number) }
 // Returns what an open case is worth, or what a closed one has earned.
 pub fn Puzzle.stars(self) -> Stars {
   match @status {
-    :open => stars.worth(@tests_taken)
+    :open => stars.worth(@tests_taken + @hints.size)
     :solved => @stars_before_last_test()
     :given_up => 0
   }
@@ -55,7 +58,7 @@ pub fn Puzzle.stars(self) -> Stars {
 pub fn Puzzle.stars_before_last_test(self) -> Stars {
   require @tests_taken > 0
 
-  stars.worth(@tests_taken - 1)
+  stars.worth(@tests_taken - 1 + @hints.size)
 }
 
 pub fn Puzzle.vacuum_trail(self, shown: Study) -> Trail {
@@ -157,6 +160,21 @@ pub spec fn Puzzle.is_matched_in(self, place: Room, guess: [Habit]) -> Bool {
 pub spec fn Puzzle.has_dealt(self, place: Room) -> Bool { @rooms.has(place) }
 
 pub spec fn Puzzle.has_same_secret(self, other: Puzzle) -> Bool { @secret == other.secret }
+
+// This doesn't look at the guess, so an offer doesn't say what the hint would be.
+pub fn Puzzle.has_hints_left(self) -> Bool { @secret.any(one => not @is_hinted(one)) }
+
+fn Puzzle.is_hinted(self, one: Habit) -> Bool { @hints.has(:named(one.pairing())) }
+
+pub fn Puzzle.take_hint(edit self, guess: [Habit]) -> Hint {
+  first_new = @secret.find_where(one => {
+    not @is_hinted(one) and not guess.any(mine => mine.pairing() == one.pairing())
+  })
+
+  hint: Hint = if first_new is some(at) { :named(@secret[at].pairing()) } else { :nothing_new }
+  @hints.push(hint)
+  hint
+}
 
 pub fn Puzzle.give_up(edit self) { @status = :given_up }
 

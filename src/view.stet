@@ -5,6 +5,7 @@ import ./footer_view
 import ./game { Game, Runs }
 import ./habit_view
 import ./help_view
+import ./hint_view
 import ./keys
 import ./look { muted, run, strong }
 import ./robot { step_count }
@@ -56,6 +57,8 @@ fn panels(state: Game, runs: Runs) {
 
   if state.mode is :case_closed and state.puzzle.answer() is some(secret) {
     habit_view.answer_panel(secret)
+  } else if state.mode is :reading_hints | :given_hint(_) {
+    hint_view.panel(state.puzzle.hints)
   } else {
     tape_view.panel(state.study, runs)
   }
