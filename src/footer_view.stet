@@ -13,7 +13,7 @@ pub fn draw(state: Game, runs: Runs) {
       ui.row(() => {
         ui.label(" {state.puzzle.level().clue}")
         ui.spacer()
-        key_line(["h hint"])
+        key_line(["h hint", "c casebook"])
       })
 
       ghost_line(state, runs)
@@ -44,7 +44,7 @@ pub fn draw(state: Game, runs: Runs) {
         style: strong,
       )
       ghost_line(state, runs)
-      key_line(["enter back to work", "h hint"])
+      key_line(["enter back to work", "h hint", "c casebook"])
     }
     :reading_hints => if state.puzzle.has_hints_left() {
       hint_view.offer()
@@ -65,8 +65,9 @@ pub fn draw(state: Game, runs: Runs) {
     :case_closed => {
       outcome_lines(state, runs)
       key_line(playback_hints(state, runs))
-      key_line(["n next case", "q quit"])
+      key_line(["n next case", "c casebook", "q quit"])
     }
+    :reading_casebook => key_line(["↑↓ scroll", "esc back", "q quit"])
   }
 }
 

@@ -2,7 +2,7 @@
 import ./guess { Guess, Menu }
 import ./habit { Habit }
 import ./level { CaseNumber }
-import ./puzzle { Hint, Puzzle, Trial, test_room_count }
+import ./puzzle { ClosedCase, Hint, Puzzle, Trial, test_room_count }
 import ./robot { StepIndex, Trail, drive, first_disagreement, last_step }
 import ./room { Spot }
 import ./rulebook
@@ -20,9 +20,12 @@ pub type Mode =
   | given_hint(Hint)
   | giving_up
   | case_closed
+  | reading_casebook
 
 pub type Game {
   pub readonly seed: u32,
+  // The cases before this one, oldest first.
+  pub readonly earlier_cases: List<ClosedCase> = [],
   pub readonly puzzle: Puzzle,
   pub readonly study: Study,
   // The player's other rooms: their home, and each one where a test failed.
@@ -271,4 +274,17 @@ pub fn Game.give_up(edit self) {
   @mode = :case_closed
 }
 
-pub fn Game.next_case(edit self) { self = Game.new(@seed, level.case_after(@puzzle.number)) }
+pub fn Game.closed_cases(self) -> List<ClosedCase> {
+  var cases = copy @earlier_cases
+  if @puzzle.outcome() is some(latest) { cases.push(latest) }
+  cases
+}
+
+pub fn Game.back_to_case(edit self) {
+  @mode = if @puzzle.status is :open { :watching } else { :case_closed }
+}
+
+pub fn Game.next_case(edit self) {
+  next = Game.new(@seed, level.case_after(@puzzle.number))
+  self = Game { ..next, earlier_cases: @closed_cases() }
+}

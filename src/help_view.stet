@@ -9,7 +9,7 @@ import ./senses { Lamp }
 const term_width = 12
 
 pub fn panel() {
-  ui.panel("How to play", gap: 1, padding: (1, 0), () => {
+  ui.panel("How to play", padding: (1, 0), () => {
     ui.text(
       "The vacuum obeys a few secret habits, such as \"every 2nd bump → turn left\". Watch it, drop a box in its way, and pick habits for your ghost. You win when the ghost matches its every step in {test_room_count} rooms that you haven't seen."
     )
@@ -28,6 +28,10 @@ pub fn panel() {
       for timing in Timing.all { term(timing.words, timing.meaning, strong) }
       ui.label("The first habit that's due picks the turn. If none is, it goes straight.")
     })
+
+    ui.text(
+      "A case is worth three stars. Each failed test and each hint (h) costs one, but a solved case earns at least one. Giving up earns none. Boxes are free. Your casebook (c) lists the cases that you've closed."
+    )
 
     ui.styled_text([
       run("[►]", Style { color: look.vacuum_color, bold: true }),

@@ -23,6 +23,7 @@ pub fn handle(edit state: Game) {
       if ui.is_pressed(:char('b')) { state.pick_up_box() }
       if state.has_ghost() and ui.is_pressed(:char('t')) { state.start_test() }
       if ui.is_pressed(:char('h')) { state.mode = :reading_hints }
+      if ui.is_pressed(:char('c')) { state.mode = :reading_casebook }
       if ui.is_pressed(:char('g')) { state.mode = :giving_up }
       if ui.is_pressed(:char('?')) { state.mode = :reading_help }
     }
@@ -34,6 +35,7 @@ pub fn handle(edit state: Game) {
     }
     :test_failed => {
       if ui.is_pressed(:char('h')) { state.mode = :reading_hints }
+      if ui.is_pressed(:char('c')) { state.mode = :reading_casebook }
       if ui.is_pressed(:enter) or ui.is_pressed(:escape) { state.mode = :watching }
     }
     :reading_hints => {
@@ -51,7 +53,9 @@ pub fn handle(edit state: Game) {
     :case_closed => {
       playback_keys(edit state)
       if ui.is_pressed(:char('n')) { state.next_case() }
+      if ui.is_pressed(:char('c')) { state.mode = :reading_casebook }
     }
+    :reading_casebook => if ui.is_pressed(:escape) { state.back_to_case() }
   }
 }
 

@@ -79,7 +79,17 @@ pub fn habits_listed(lines: [Str]) -> List<Text> {
 // Returns the lines of the panel of hints, with single spaces.
 pub fn hints_listed(screen: Str) -> List<Text> {
   expect screen.lines()[12].contains("Your hints")
-  screen.lines()[13..19]
+  panel_lines(screen.lines()[13..19])
+}
+
+// Returns the casebook's lines that are in sight, such as "1 Fresh from the Shop ★★★ 1 0".
+pub fn cases_listed(screen: Str) -> List<Text> {
+  expect screen.lines()[1].contains("Casebook")
+  panel_lines(screen.lines()[3..22])
+}
+
+fn panel_lines(lines: [Str]) -> List<Text> {
+  lines
     .map(line => line.replace("│", "").words().list().join(" "))
     .filter(line => not line.is_empty())
 }

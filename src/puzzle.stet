@@ -178,6 +178,14 @@ pub fn Puzzle.take_hint(edit self, guess: [Habit]) -> Hint {
 
 pub fn Puzzle.give_up(edit self) { @status = :given_up }
 
+// A line of the casebook.
+pub data ClosedCase { number: CaseNumber, stars: Stars, tests: Size, hints: Size }
+
+pub fn Puzzle.outcome(self) -> ClosedCase? {
+  if @status is :open { return none }
+  ClosedCase { number: @number, stars: @stars(), tests: @tests_taken, hints: @hints.size }
+}
+
 // Returns the secret, once the case is over.
 pub fn Puzzle.answer(self) -> Habits? {
   claim (result is none) == (@status is :open)

@@ -1,6 +1,7 @@
 // Lays out the screen.
 import extra/term_ui as ui
 import extra/tui { Run, Style }
+import ./casebook_view
 import ./footer_view
 import ./game { Game, Runs }
 import ./habit_view
@@ -38,7 +39,12 @@ pub fn show(edit state: Game) {
 fn draw(state: Game) {
   runs = state.runs()
   title_line(state)
-  if state.mode is :reading_help { help_view.panel() } else { panels(state, runs) }
+  match state.mode {
+    :reading_help => help_view.panel()
+    :reading_casebook => casebook_view.panel(state.closed_cases())
+    else => panels(state, runs)
+  }
+
   footer_view.draw(state, runs)
 }
 

@@ -224,6 +224,16 @@ test "the help fits the screen, and the vacuum waits while it's open" {
   expect you.screen().contains("step 2 of")
 }
 
+test "the help gives the prices, and the keys for hints and the casebook" {
+  var you = Player.new()
+  expect you.screen().contains("h hint  c casebook")
+  you.press("?")
+  words = you.screen().replace("│", "").words().list().join(" ")
+  expect words.contains("three stars. Each failed test and each hint (h) costs one")
+  expect words.contains("earns at least one. Giving up earns none. Boxes are free.")
+  expect words.contains("Your casebook (c)")
+}
+
 test "the help gives the rules that rulebook.stet states" {
   var you = Player.new()
   you.press("?")
