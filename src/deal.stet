@@ -52,7 +52,12 @@ pub fn suits(place: Room, secret: [Habit]) -> Bool {
   claim if result { shows_every_habit(place, secret) }
 
   trail = drive(place, no_boxes, secret)
-  if not is_lively(trail) { return false }
+  is_lively(trail) and needs_every_habit(trail, secret)
+}
+
+pub fn needs_every_habit(trail: Trail, secret: [Habit]) -> Bool {
+  claim result == every at in 0..secret.size { turns_missed(trail, secret.without(at)) >= 3 }
+
   for at in 0..secret.size {
     invariant every done in 0..at { turns_missed(trail, secret.without(done)) >= min_showings }
 

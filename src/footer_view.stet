@@ -44,7 +44,7 @@ pub fn draw(state: Game, runs: Runs) {
         style: strong,
       )
       ghost_line(state, runs)
-      key_line(["enter back to work", "h hint", "c casebook"])
+      key_line(["enter back to work", "tab next room", "h hint", "c casebook"])
     }
     :reading_hints => if state.puzzle.has_hints_left() {
       hint_view.offer()

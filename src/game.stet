@@ -1,4 +1,5 @@
 // The state of the interface, and what the player can do to it. It knows nothing about the screen.
+import bytes { Bytes }
 import ./guess { Guess, Menu }
 import ./habit { Habit }
 import ./level { CaseNumber }
@@ -24,6 +25,7 @@ pub type Mode =
 
 pub type Game {
   pub readonly seed: u32,
+  pub readonly is_practice: Bool,
   // The cases before this one, oldest first.
   pub readonly earlier_cases: List<ClosedCase> = [],
   pub readonly puzzle: Puzzle,
@@ -37,9 +39,55 @@ pub type Game {
   // This holds however often the player rewinds, moves the box or changes rooms.
   claim @puzzle.is_box_fair(@study) and every other in @shelved { @puzzle.is_box_fair(other) }
 
-pub fn Game.new(seed: u32, number: CaseNumber) -> Game {
+pub fn Game.new(seed: u32, number: CaseNumber, is_practice: Bool) -> Game {
   dealt = Puzzle.new(seed, number)
-  Game { seed, puzzle: dealt, study: Study.new("Home", dealt.home) }
+  Game { seed, is_practice, puzzle: dealt, study: Study.new("Home", dealt.home) }
+}
+
+// All that a casebook holds. It has the rooms themselves, and the generator that deals the next
+// ones, so the tests go on as if the player had never left.
+pub type Progress {
+  seed: u32,
+  earlier_cases: List<ClosedCase>,
+  puzzle: Puzzle,
+  study: Study,
+  shelved: List<Study>,
+  guess: Guess,
+  is_at_failed_test: Bool,
+}
+  claim @puzzle.has_fair_box(@study) and every other in @shelved { @puzzle.has_fair_box(other) }
+
+pub Progress is Bytes { is_saved = true }
+
+// A test that's being acted out is kept as its result. A menu, an aim or a question isn't kept.
+pub fn Game.progress(self) -> Progress {
+  var settled = copy self
+  if @mode is :testing(trial, _) { settled.finish_test(trial) }
+  Progress {
+    seed: settled.seed,
+    earlier_cases: settled.earlier_cases,
+    puzzle: settled.puzzle,
+    study: settled.study,
+    shelved: settled.shelved,
+    guess: settled.guess,
+    is_at_failed_test: settled.mode is :test_failed,
+  }
+}
+
+pub fn Game.come_back_to(take kept: Progress) -> Game {
+  var state = Game {
+    seed: kept.seed,
+    is_practice: false,
+    earlier_cases: kept.earlier_cases,
+    puzzle: kept.puzzle,
+    study: kept.study,
+    shelved: kept.shelved,
+    guess: kept.guess,
+    is_playing: false,
+  }
+
+  if kept.is_at_failed_test { state.mode = :test_failed } else { state.back_to_case() }
+  state
 }
 
 // The two robots in the room that's being studied. There's no ghost until it has a habit, and no
@@ -285,6 +333,6 @@ pub fn Game.back_to_case(edit self) {
 }
 
 pub fn Game.next_case(edit self) {
-  next = Game.new(@seed, level.case_after(@puzzle.number))
+  next = Game.new(@seed, level.case_after(@puzzle.number), @is_practice)
   self = Game { ..next, earlier_cases: @closed_cases() }
 }

@@ -1,10 +1,13 @@
 // The player's list of habits, and the menu that they're picked from.
+import bytes { Bytes }
 import ./habit { Habit, Habits, Timing, Turn, max_habits }
 import ./senses { Lamp }
 
 // `selected` is a habit's position, or the empty slot after the last one.
 pub type Guess { pub readonly habits: Habits = [], pub readonly selected: Size = 0 }
   claim @selected <= @habits.size and @selected < max_habits
+
+pub Guess is Bytes
 
 pub fn Guess.new() -> Guess { Guess {} }
 

@@ -34,6 +34,11 @@ pub fn handle(edit state: Game) {
       if ui.is_pressed(:enter) { state.finish_test(trial) }
     }
     :test_failed => {
+      if ui.is_pressed(:tab) {
+        state.next_room()
+        state.mode = :watching
+      }
+
       if ui.is_pressed(:char('h')) { state.mode = :reading_hints }
       if ui.is_pressed(:char('c')) { state.mode = :reading_casebook }
       if ui.is_pressed(:enter) or ui.is_pressed(:escape) { state.mode = :watching }

@@ -38,7 +38,7 @@ fn run_on_screen(edit state: Game) -> ui.Ending {
 fn main() -> u8 {
   options = cli.read<Options>("vacuum") catch e { return cli.report(e) }
   seed = options.seed else u32(Random.below(1_000_000))
-  var state = Game.new(seed, options.first_case)
+  var state = Game.new(seed, options.first_case, is_practice: true)
   state.mode = :reading_help
   ending = run_on_screen(edit state) catch e {
     return io.report(1, "vacuum: can't use the terminal: {e}")

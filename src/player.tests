@@ -1,5 +1,6 @@
 // Plays the game through its keys and its screen, with no terminal.
 import extra/term_ui as ui
+import ./casebook
 import ./game { Game }
 import ./habit { Habit }
 import ./view
@@ -25,9 +26,22 @@ pub data Player { state: Game, session: ui.Session }
 
 // With seed 1, the first case's secret is to turn left at every bump.
 pub fn Player.new(seed: u32 = 1, number: Int = 1, size: (Int, Int) = (80, 24)) -> Player {
-  var player = Player { state: Game.new(seed, number), session: ui.Session.new(size) }
+  Player.of(Game.new(seed, number, is_practice: true), size)
+}
+
+pub fn Player.with_casebook(seed: u32) -> Player {
+  Player.of(Game.new(seed, 1, is_practice: false))
+}
+
+fn Player.of(take state: Game, size: (Int, Int) = (80, 24)) -> Player {
+  var player = Player { state, session: ui.Session.new(size) }
   _ = player.screen()
   player
+}
+
+// Nothing is kept but the bytes of a casebook.
+pub fn Player.leave_and_come_back(edit self) {
+  self = Player.of(Game.come_back_to(casebook.decode(casebook.encode(@state.progress()))))
 }
 
 pub fn Player.screen(edit self) -> Text {

@@ -1,4 +1,5 @@
 // One case. Its secret is private to this module, so the screen can show only what the vacuum does.
+import bytes { Bytes }
 import random { Rng }
 import ./deal
 import ./habit { Habit, Habits, Pairing }
@@ -32,8 +33,14 @@ pub type Puzzle {
   // A test needs a habit, and the player always has a slot to spare.
   claim 1 <= @secret.size <= 4 and @secret.size < habit.max_habits
   claim every place in @rooms { deal.shows_every_habit(place, @secret) }
+  // The reader of a casebook can't run that claim, so it runs this one.
+  claim every place in @rooms {
+    deal.needs_every_habit(drive(place, robot.no_boxes, @secret), @secret)
+  }
   claim if @status is :solved { @tests_taken > 0 }
   claim every method { @secret == old @secret }
+
+pub Puzzle is Bytes
 
 // A seed and a number always give the same case.
 pub fn Puzzle.new(seed: u32, number: CaseNumber) -> Puzzle {
@@ -114,6 +121,19 @@ pub fn Puzzle.remove_box(self, edit shown: Study) {
 
   shown.set_box(none)
   proof robot.the_past_is_kept(shown.room, (old shown).boxes, shown.boxes, @secret, shown.now)
+}
+
+// This is `is_box_fair` in a form that the reader of a casebook can run.
+pub fn Puzzle.has_fair_box(self, shown: Study) -> Bool {
+  claim result == @is_box_fair(shown)
+
+  for at, step in @vacuum_trail(shown) {
+    if shown.boxes[at] is some(box) and (box == step.spot or not shown.room.is_open(box)) {
+      return false
+    }
+  }
+
+  true
 }
 
 // At no step of the run is the box on the vacuum, or on furniture.

@@ -1,5 +1,6 @@
 // One room as the player studies it: the step that's on the screen, how far they've watched, and
 // where they've put the box.
+import bytes { Bytes }
 import ./robot { Boxes, StepIndex, last_step, no_boxes, step_count }
 import ./room { Room, Spot }
 
@@ -11,6 +12,8 @@ pub type Study {
   pub readonly watched: StepIndex = 0,
 }
   claim @now <= @watched
+
+pub Study is Bytes
 
 pub fn Study.new(name: Str, place: Room) -> Study {
   claim result.room == place and result.watched == 0 and result.boxes.all(box => box is none)

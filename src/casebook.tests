@@ -1,0 +1,78 @@
+import ./player { Player, bump_left, bump_right, down, hints_listed, left, right, up }
+
+test "I come back paused, to the same step, habit, box, tape and mark" {
+  var you = Player.with_casebook(11)
+  you.add_habit(player.rug_reverse)
+  you.press("{right.repeat(9)}bb{right.repeat(30)}{left.repeat(15)}")
+  before = you.screen()
+  expect before.contains("step 25 of 120, paused") and before.contains("BOX")
+  expect before.contains("× At step") and you.stars() == 3
+
+  you.leave_and_come_back()
+  you.wait(3)
+  expect you.screen() == before and you.state.study.watched == 39
+}
+
+test "an open menu, aim, question or page is cancelled" {
+  var you = Player.with_casebook(1)
+  you.add_habit(bump_right)
+  you.press("{right}{up}")
+  before = you.screen()
+  you.press(each("\r{down}", "b{down}", "g", "h", "c", "?", " "))
+  you.leave_and_come_back()
+  expect you.screen() == before
+}
+
+test "if I leave during a test, I come back to its result" {
+  (mine, ticks) = each((bump_right, 0), (bump_right, 1), (bump_left, 0), (bump_left, 200))
+  var you = Player.with_casebook(1), stays = Player.with_casebook(1)
+  stays.add_habit(mine)
+  stays.press("t\r")
+  you.add_habit(mine)
+  you.press("t")
+  you.wait(ticks)
+  expect you.screen().contains("Testing.")
+
+  for _ in 0..2 {
+    you.leave_and_come_back()
+    expect you.screen() == stays.screen()
+  }
+
+  you.press("\t")
+  expect you.screen().contains("╭ Home") and not you.screen().contains("Not yet!")
+}
+
+test "my hints come back, and the next one follows on" {
+  var you = Player.with_casebook(11)
+  you.press("{"gyn".repeat(3)}hy")
+  you.leave_and_come_back()
+  you.press("hy")
+  expect hints_listed(you.screen()) == ["Hint 1: every 3rd bump", "Hint 2: every 2nd rug"]
+}
+
+fn sample() -> List<u8> {
+  var you = Player.with_casebook(1)
+  you.press("gynbbhy\r")
+  you.add_habit(bump_right)
+  encode(you.state.progress())
+}
+
+test "a casebook that's cut short, added to or changed in any byte is refused" {
+  whole = sample()
+  for at in 0..whole.size {
+    wanted: Refusal = if at < heading.size { :not_a_casebook } else { :damaged }
+    expect refusal_of(whole[..at]) == wanted
+    for bit in [u8(1), 128] {
+      var changed = copy whole
+      changed[at] ^= bit
+      expect refusal_of(changed) == wanted
+    }
+  }
+
+  expect refusal_of(whole) is none and refusal_of(concat([whole, "\n"])) == :damaged
+}
+
+fn refusal_of(contents: [u8]) -> Refusal? {
+  _ = decode(contents) catch e { return e }
+  none
+}
