@@ -74,6 +74,14 @@ pub fn Game.progress(self) -> Progress {
   }
 }
 
+// Compares all but what a game may forget if it's killed. It goes by their bytes, since `==` can't
+// see into a puzzle's generator.
+pub fn Progress.has_same_work(self, other: Progress) -> Bool {
+  bytes.encode(@unwatched()) == bytes.encode(other.unwatched())
+}
+
+fn Progress.unwatched(self) -> Progress { Progress { ..self, study: @study.unwatched() } }
+
 pub fn Game.come_back_to(take kept: Progress) -> Game {
   var state = Game {
     seed: kept.seed,

@@ -1,3 +1,4 @@
+// vacuum [--casebook FILE]
 // vacuum [--seed N] [--case N]
 //
 // Runs the game on the terminal until the player quits.
@@ -6,47 +7,117 @@ import io
 import screen_io { ScreenIo }
 import terminal
 import extra/term_ui as ui
+import ./casebook { Casebook }
 import ./game { Game }
 import ./level { CaseNumber }
 import ./view
 
 // What Is the Vacuum Thinking: watch a robot vacuum, and work out its secret habits.
 data Options {
-  seed: u32?,                  // deal the same cases as another game with this seed
-  first_case: CaseNumber = 1,  // begin at this case. They get harder up to case 7
+  casebook: cli.File? = none,  // keep your cases in this file, and not in the usual one
+  seed: u32?,                  // practice, with the same cases as another game with this seed
+  first_case: CaseNumber?,     // practice, from this case. They get harder up to case 7
 }
+  where casebook is none or (seed is none and first_case is none),
+    "--casebook can't be given with --seed or --case, since practice isn't saved"
 
-Options is cli.Cli { seed as "--seed N", first_case as "--case N" }
+Options is cli.Cli {
+  casebook as "--casebook FILE", seed as "--seed N", first_case as "--case N"
+}
 
 // How long the program has to finish after a signal such as SIGTERM.
 const time_to_stop = 5s
 
-// Takes over the terminal, runs the view until it ends, and then puts the terminal back.
-fn run_on_screen(edit state: Game) -> ui.Ending {
+// Practice has no casebook.
+data Sitting { state: Game, book: Casebook? = none, failure: io.Error? = none }
+
+// A pass draws before it handles its key, so what the key did is saved before any pass draws it.
+fn show_and_save(edit sitting: Sitting) {
+  if sitting.failure is not none { return }
+  view.show(edit sitting.state)
+  if edit sitting.book is some(book) {
+    book.save_new_work(sitting.state) catch e {
+      sitting.failure = e
+      ui.quit()
+    }
+  }
+}
+
+// Takes over the terminal, runs the view until it ends, puts the terminal back and returns the exit
+// code.
+fn run_on_screen(edit sitting: Sitting) -> u8 {
   (ending, received) = terminal.full_screen(time_to_stop, screen => with ScreenIo = screen.io() {
     options = ui.Options { uses_mouse: false, uses_alt: false }
-    ui.run(edit state, options, (edit draft, edit provider) => with ui.View = edit provider {
-      view.show(edit draft)
+    ui.run(edit sitting, options, (edit draft, edit provider) => with ui.View = edit provider {
+      show_and_save(edit draft)
     })
   })
 
   // If a signal stopped the program, it exits by that signal once main has returned.
   if received is some(signal) { Signals.exit_with_signal(signal) }
-  ending
-}
-
-fn main() -> u8 {
-  options = cli.read<Options>("vacuum") catch e { return cli.report(e) }
-  seed = options.seed else u32(Random.below(1_000_000))
-  var state = Game.new(seed, options.first_case, is_practice: true)
-  state.mode = :reading_help
-  ending = run_on_screen(edit state) catch e {
-    return io.report(1, "vacuum: can't use the terminal: {e}")
-  }
-
-  Console.print("To come back to this case: vacuum --seed {seed} --case {state.puzzle.number}")
   match ending {
     :quit => 0
     :interrupted => 130  // as a shell reports Ctrl-C
   }
+}
+
+fn first_game(seed: u32, number: CaseNumber, is_practice: Bool) -> Game {
+  var state = Game.new(seed, number, is_practice)
+  state.mode = :reading_help
+  state
+}
+
+fn practice(seed: u32, number: CaseNumber) -> u8 {
+  var sitting = Sitting { state: first_game(seed, number, is_practice: true) }
+  code = run_on_screen(edit sitting) catch e {
+    return io.report(1, "vacuum: can't use the terminal: {e}")
+  }
+
+  Console.print(
+    "To come back to this case: vacuum --seed {seed} --case {sitting.state.puzzle.number}"
+  )
+  code
+}
+
+fn play_from(path: Path) -> u8 {
+  (opened, _lock) = casebook.open(path) catch e {
+    return match e {
+      casebook.Refusal(why) => io.report(1, "vacuum: {path}: {why.message}")
+      io.Error(why) => io.report(1, "vacuum: can't open the casebook: {why}")
+    }
+  }
+
+  state = if opened.saved is some(progress) {
+    Game.come_back_to(progress)
+  } else {
+    first_game(u32(Random.below(1 << 32)), 1, is_practice: false)
+  }
+
+  var sitting = Sitting { state, book: opened }
+  code = run_on_screen(edit sitting) catch e {
+    return io.report(1, "vacuum: can't use the terminal: {e}")
+  }
+
+  sitting.save_at_end() catch e { return io.report(1, "vacuum: can't save the casebook: {e}") }
+  Console.print("Your casebook is saved in {path}")
+  code
+}
+
+fn Sitting.save_at_end(edit self) {
+  if @failure is some(e) { fail e }
+  if edit @book is some(book) { book.save(@state) }
+}
+
+pub fn main() -> u8 {
+  options = cli.read<Options>("vacuum") catch e { return cli.report(e) }
+  if options.seed is not none or options.first_case is not none {
+    return practice(options.seed else u32(Random.below(1_000_000)), options.first_case else 1)
+  }
+
+  if options.casebook is some(file) { return play_from(file.path()) }
+  path = casebook.usual_path() catch e {
+    return io.report(1, "vacuum: there's no place for a casebook: {e}")
+  }
+
+  play_from(path)
 }

@@ -1,11 +1,12 @@
 // These tests run the real main on a fake terminal. Time is simulated, so waiting takes no time.
 import sockets { FakeSignals }
-import system { FakeEnv, FakeLog, FakeStdin, FakeStdout }
+import system { FakeDisk, FakeEnv, FakeLog, FakeStdin, FakeStdout }
 import unix { FakeTerminal }
 import extra/tui
 import ./player { Player }
 
 with Env = FakeEnv.new(),
+  Fs, Disk, FileInfo, FileControl = FakeDisk.new(),
   Log = FakeLog.new(),
   Signals = FakeSignals.new(),
   Stdin = FakeStdin { input: [], stays_open: true },
@@ -15,6 +16,7 @@ with Env = FakeEnv.new(),
 test "q quits, and the terminal is put back" {
   // If the q were lost, the program would rightly keep running.
   run_as_written()
+  Env.arguments = ["--casebook", "book"]
   Stdin.after(2s, "q")
   expect main() == 0 and Terminal.mode is :normal
   expect Stdout.out.contains("Vacuum")
@@ -36,7 +38,9 @@ test "the command for coming back is accepted, even after the highest case" {
 
   printed = Stdout.out.utf8_lossy()
   command = printed.cut_text("To come back to this case: vacuum").1 else panic("it's printed")
-  expect cli.parse<Options>("vacuum", command.words().list()) == Options { seed: 42, first_case: 7 }
+  Env.arguments = command.words().map(word => "{word}")
+  options = cli.read<Options>("vacuum")
+  expect options.seed == 42 and options.first_case == 7 and options.casebook is none
 }
 
 test "a seed and a case lead back to the game that had reached that case" {
@@ -65,20 +69,28 @@ test "a case or a seed that's out of range is refused" {
   expect main() == 2
 }
 
+test "a casebook can't be given for practice" {
+  Env.arguments = ["--casebook", "book", each("--seed", "--case"), "1"].map(word => "{word}")
+  expect main() == 2 and Fs.files.is_empty()
+}
+
 test "Ctrl-C isn't a success" {
   run_as_written()
+  Env.arguments = ["--casebook", "book"]
   Stdin.after(1s, "\x03")
   expect main() == 130
 }
 
 test "the terminal is put back after SIGTERM" {
   run_as_written()  // If the signal were lost, the program would rightly keep running.
+  Env.arguments = ["--casebook", "book"]
   Signals.after(1s, :term)
   _ = main()
   expect Terminal.mode is :normal and Signals.exit_signal == :term
 }
 
 test "it says so if there's no terminal" {
+  Env.arguments = ["--casebook", "book"]
   Terminal.attached = false
   expect main() == 1 and Log.lines.any(line => line.contains("can't use the terminal"))
 }

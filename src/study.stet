@@ -38,6 +38,8 @@ pub fn Study.step_back(edit self) {
   if @now > 0 { @go_to(@now - 1) }
 }
 
+pub fn Study.unwatched(self) -> Study { Study { ..self, now: 0, watched: 0 } }
+
 pub fn Study.box(self) -> Spot? { @boxes[@now] }
 
 // Moves the box, or takes it away, for the rest of the run. What follows is then still to be

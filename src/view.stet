@@ -74,6 +74,7 @@ fn title_line(state: Game) {
   ui.row(gap: 1, padding: (1, 0), () => {
     ui.label("What Is the Vacuum Thinking", style: Style { color: look.vacuum_color, bold: true })
     ui.spacer()
+    if state.is_practice { ui.label("Practice", style: Style { reverse: true }) }
     ui.label("Case {state.puzzle.number}: {state.puzzle.level().title}", style: strong)
     ui.styled_text([look.star_run(state.stars_on_screen())], wraps: false)
   })

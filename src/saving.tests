@@ -1,0 +1,169 @@
+// Runs the real main several times on one simulated machine, to see what its casebook keeps.
+import file_details
+import extra/tui
+import server/scenarios { HostProcess, becomes_true, read_file_bytes, start_command, write_file }
+import ./casebook
+import ./game { Game }
+import ./main
+import ./player { cases_listed, down, left, right, stars_on }
+
+const usual_place = "/home/me/.local/share/vacuum/casebook"
+const pick_rug_reverse = "\r{right}{down}{right}{down}{down}\r"
+
+fn on_a_machine(scene: fn()) {
+  scenarios.run(main.main, autostart: false, settings: ["HOME=/home/me"], scene: scene)
+}
+
+fn screen_of(app: HostProcess) -> Text {
+  var pane = tui.Pane.new(80, 24, 0)
+  _ = pane.push(app.terminal_output().bytes)
+  pane.frame(0).text()
+}
+
+fn press(app: HostProcess, keys: Str, expected: Str) {
+  app.type_text(keys)
+  expect becomes_true(1s, () => screen_of(app).contains(expected))
+}
+
+// Begins a casebook, or practice, and closes the help.
+fn begin(arguments: Str = "") -> HostProcess {
+  app = start_command(arguments, has_terminal: true)
+  press(app, "", "How to play")
+  press(app, "\r ", "step 1 of 120, paused")
+  app
+}
+
+fn begin_with_seed(seed: u32) -> HostProcess {
+  write_file(usual_place, casebook.encode(Game.new(seed, 1, is_practice: false).progress()))
+  come_back()
+}
+
+fn come_back(arguments: Str = "") -> HostProcess {
+  app = start_command(arguments, has_terminal: true)
+  press(app, "", ", paused")
+  app
+}
+
+fn quit(app: HostProcess) {
+  app.type_text("q")
+  expect app.wait_for_exit(1s) == 0
+}
+
+test "a casebook is begun at case 1, and quitting says where it is but not its seed"
+    with scenarios {
+  (setting, arguments, place) = each(
+    ("HOME=/home/me", "", usual_place),
+    ("XDG_DATA_HOME=/data", "", "/data/vacuum/casebook"),
+    ("XDG_DATA_HOME=/data", "--casebook mine", "mine"),
+  )
+
+  scenarios.run(main.main, autostart: false, settings: [setting], () => {
+    app = begin(arguments)
+    expect screen_of(app).contains("Case 1:") and not screen_of(app).contains("Practice")
+    quit(app)
+    expect app.terminal_output().trim().ends_with("Your casebook is saved in {place}")
+    expect not app.terminal_output().contains("seed") and read_file_bytes(place) is not none
+  })
+}
+
+test "I come back to the screen that I left, by q, Ctrl-C or a signal" with scenarios {
+  way = each(0..4)
+  on_a_machine(() => {
+    app = begin_with_seed(11)
+    press(app, "{pick_rug_reverse}{right.repeat(9)}bb{right.repeat(30)}", "step 40 of 120")
+    press(app, left.repeat(15), "step 25 of 120, paused")
+    before = screen_of(app)
+    expect before.contains("every rug") and before.contains("Steps 4 to 37.")
+    expect before.contains("BOX") and before.contains("× At step") and stars_on(before) == 3
+    match way {
+      0 => app.type_text("q")
+      1 => app.type_text("\x03")
+      2 => app.signal(:term)
+      else => app.signal(:hup)
+    }
+
+    expect app.wait_for_exit(1s) is not none
+    again = come_back()
+    scenarios.wait(2s)
+    expect screen_of(again) == before
+  })
+}
+
+test "forty cases are all there when I come back" with scenarios {
+  set_time_limit(120s)
+  on_a_machine(() => {
+    app = begin()
+    press(app, "gyn".repeat(40), "Case 41:")
+    quit(app)
+
+    again = come_back()
+    press(again, "c", "Casebook: 0 stars")
+    expect screen_of(again).contains("Case 41:")
+    expect cases_listed(screen_of(again))[0].starts_with("40 The Eccentric ☆☆☆ 0 0")
+    press(again, down.repeat(21), " 1  Fresh from the Shop")
+  })
+}
+
+test "practice is marked, and neither reads nor writes a casebook" with scenarios {
+  (arguments, has_book) = (each("--seed 11", "--case 1", "--seed 11 --case 1"), each(true, false))
+  on_a_machine(() => {
+    if has_book { write_file(usual_place, "hello") }
+    files = scenarios.main_host().edit_disk(disk => copy disk.files)
+    app = begin(arguments)
+    press(app, "hy\rgync", "Casebook: 0 stars")
+    expect screen_of(app).contains("Practice")
+    quit(app)
+    expect app.terminal_output().contains("To come back to this case: vacuum --seed")
+    expect scenarios.main_host().edit_disk(disk => copy disk.files) == files
+  })
+}
+
+fn expect_refusal(arguments: Str, message: Str) {
+  files = scenarios.main_host().edit_disk(disk => copy disk.files)
+  app = start_command(arguments, has_terminal: true)
+  expect app.wait_for_exit(1s) == 1
+  expect app.terminal_output().contains(message) and not app.terminal_output().contains("\x1b")
+  expect scenarios.main_host().edit_disk(disk => copy disk.files) == files
+}
+
+test "a casebook that's cut in half is refused, and so is any other file" with scenarios {
+  on_a_machine(() => {
+    quit(begin())
+    whole = read_file_bytes(usual_place) else panic("it was saved")
+    write_file(usual_place, whole[..whole.size / 2])
+    expect_refusal("", "this casebook is damaged")
+    for text in ["hello", "hello\n".repeat(50), ""] {
+      write_file("other", text)
+      expect_refusal("--casebook other", "this isn't a casebook")
+    }
+
+    expect_refusal("--casebook /home/me", "can't open the casebook")
+    expect_refusal("--casebook nowhere/book", "can't open the casebook")
+  })
+}
+
+test "a casebook that a game has open is refused by any name, until that's killed" with scenarios {
+  on_a_machine(() => {
+    app = begin()
+    scenarios.main_host().run_function(() => file_details.make_symlink(usual_place, "link"))
+    for keys in ["", "hy"] {
+      press(app, keys, if keys == "" { "★★★" } else { "★★☆" })
+      for arguments in ["", "--casebook {usual_place}", "--casebook link"] {
+        expect_refusal(arguments, "another game has this casebook open")
+      }
+    }
+
+    quit(begin("--casebook another"))
+    app.signal(:kill)
+    expect stars_on(screen_of(come_back("--casebook link"))) == 2
+  })
+}
+
+test "of two games that begin a casebook at once, one is refused" with scenarios {
+  on_a_machine(() => {
+    apps = [start_command("", has_terminal: true), start_command("", has_terminal: true)]
+    scenarios.wait(1s)
+    expect apps.count(app => app.exit_code() == 1) == 1
+    expect apps.count(app => screen_of(app).contains("How to play")) == 1
+  })
+}
