@@ -16,6 +16,8 @@ data Model {
   seen: List<Room>,
   is_playing: Bool = true,
   is_solved: Bool = false,
+  stars: Int = 3,
+  hinted: List<Habit> = [],
 }
 
 type Move =
@@ -36,6 +38,9 @@ type Move =
   | erase
   | raise
   | take_test
+  | take_hint
+  | leave
+  | leave_in_test
 
 fn Model.robots(self) -> Robots { @shown.robots(@secret, @habits) }
 
@@ -122,11 +127,40 @@ fn Model.make(edit self, move: Move, edit you: Player, edit rng: Rng) {
         @habits.swap(@selected, @selected + 1)
       }
     }
-    :take_test => {
+    :take_test | :leave_in_test => {
       you.press("t")
-      if not @habits.is_empty() { @take_test(edit you) }
+      if not @habits.is_empty() { @take_test(edit you, leaves: move is :leave_in_test) }
+    }
+    :take_hint => @take_hint(edit you)
+    :leave => {
+      you.press(["", "\r{down}", "b", "g", "h", "c", "?"][count % 7])
+      you.leave_and_come_back()
+      @is_playing = false
     }
   }
+}
+
+fn Model.lose_star(edit self) {
+  if @stars > 1 { @stars -= 1 }
+}
+
+fn Model.take_hint(edit self, edit you: Player) {
+  you.press("hy")
+  if @hinted.size == @secret.size {
+    expect you.screen().contains("no more")
+  } else {
+    known = (@habits + @hinted).map(one => (one.timing, one.lamp))
+    if @secret.first_where(one => not known.has((one.timing, one.lamp))) is some(told) {
+      expect you.screen().contains("begins \"{in_words(told).cut_text(" →").0}\"")
+      @hinted.push(told)
+    } else {
+      expect you.screen().contains("There's nothing new")
+    }
+
+    @lose_star()
+  }
+
+  you.press(escape)
 }
 
 fn Model.select_next(edit self) { @selected = min(@selected + 1, min(@habits.size, 4)) }
@@ -162,7 +196,7 @@ fn Model.pick(edit self, edit you: Player, wanted: Habit) {
   @select_next()
 }
 
-fn Model.take_test(edit self, edit you: Player) {
+fn Model.take_test(edit self, edit you: Player, leaves: Bool) {
   :testing(trial, _) = copy you.state.mode else panic("t starts a test")
   expect trial.rooms.size == 3
   for place in trial.rooms {
@@ -170,12 +204,14 @@ fn Model.take_test(edit self, edit you: Player) {
     @seen.push(place)
   }
 
-  you.press("\r")
+  expect you.stars() == @stars
+  if leaves { you.leave_and_come_back() } else { you.press("\r") }
   for place in trial.rooms {
     whole_run = Scene { room: place, boxes: no_boxes, watched: 119 }
     if whole_run.robots(@secret, @habits).mark is some(at) {
       expect you.screen().contains("Not yet!")
       you.press("\r")
+      @lose_star()
       @shelved.push(@shown)
       @shown = Scene { room: place }
       return @pause_at(at)
@@ -198,6 +234,7 @@ test "the game agrees with a plain model, whatever the player does" (seed: u32) 
     expect screen.contains("Solved!") == model.is_solved
     expect screen.contains("What the vacuum was thinking") == model.is_solved
     expect you.state.guess.habits == model.habits
+    expect you.stars() == model.stars
     if model.is_solved { return }
 
     expect screen.contains(", paused") != model.is_playing

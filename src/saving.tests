@@ -1,11 +1,11 @@
 // Runs the real main several times on one simulated machine, to see what its casebook keeps.
 import file_details
 import extra/tui
-import server/scenarios { HostProcess, becomes_true, read_file_bytes, start_command, write_file }
+import server/scenarios { HostProcess, read_file_bytes, start_command, write_file }
 import ./casebook
 import ./game { Game }
 import ./main
-import ./player { cases_listed, down, left, right, stars_on }
+import ./player { cases_listed, down, escape, left, right, stars_on, up }
 
 const usual_place = "/home/me/.local/share/vacuum/casebook"
 const pick_rug_reverse = "\r{right}{down}{right}{down}{down}\r"
@@ -20,9 +20,15 @@ fn screen_of(app: HostProcess) -> Text {
   pane.frame(0).text()
 }
 
+// This looks often, since `becomes_true` could miss the whole of a test that's acted out.
 fn press(app: HostProcess, keys: Str, expected: Str) {
   app.type_text(keys)
-  expect becomes_true(1s, () => screen_of(app).contains(expected))
+  for _ in 0..100 {
+    scenarios.wait(20ms)
+    if screen_of(app).contains(expected) { return }
+  }
+
+  expect screen_of(app).contains(expected)
 }
 
 // Begins a casebook, or practice, and closes the help.
@@ -165,5 +171,150 @@ test "of two games that begin a casebook at once, one is refused" with scenarios
     scenarios.wait(1s)
     expect apps.count(app => app.exit_code() == 1) == 1
     expect apps.count(app => screen_of(app).contains("How to play")) == 1
+  })
+}
+
+// Kills the game, or cuts the power, and starts it again.
+fn crash(app: HostProcess, is_power_cut: Bool) -> HostProcess {
+  if is_power_cut { scenarios.power_loss() } else { app.signal(:kill) }
+
+  come_back()
+}
+
+// Takes a test that fails, and returns the screen of its result.
+fn fail_test(app: HostProcess, number: Int) -> Text {
+  press(app, "t", "Test {number}, room 1 of 3")
+  press(app, "\r", "Not yet!")
+  screen_of(app)
+}
+
+fn saved_game() -> Game {
+  Game.come_back_to(casebook.decode(read_file_bytes(usual_place) else panic("it was saved")))
+}
+
+test "a test counts though the game is killed as it's acted out" with scenarios {
+  is_power_cut = each(false, true)
+  on_a_machine(() => {
+    stays = begin_with_seed(11)
+    press(stays, pick_rug_reverse, "u raise")
+    first = fail_test(stays, 1)
+    press(stays, "\r", "u raise")
+    second = fail_test(stays, 2)
+    quit(stays)
+    never_left = saved_game()
+
+    app = begin_with_seed(11)
+    press(app, "{pick_rug_reverse}t", "Testing.")
+    again = crash(app, is_power_cut)
+    expect screen_of(again) == first and stars_on(first) == 2
+    press(again, "\t", "╭ Home")
+    press(again, "\t", "╭ Test 1, room 1 of 3")
+    expect fail_test(again, 2) == second
+
+    // The rooms of the next test are the same too, down to those that aren't shown.
+    var (one, other) = (copy never_left.puzzle, copy saved_game().puzzle)
+    expect one.take_test([]).rooms == other.take_test([]).rooms
+  })
+}
+
+test "a hint and giving up both count as soon as they show" with scenarios {
+  is_power_cut = each(false, true)
+  on_a_machine(() => {
+    app = begin()
+    press(app, "hy", "One of its habits begins")
+    hinted = crash(app, is_power_cut)
+    expect stars_on(screen_of(hinted)) == 2
+    press(hinted, "h", "Hint 1: every bump")
+    press(hinted, "n{pick_rug_reverse}gy", "What the vacuum was thinking")
+
+    closed = crash(hinted, is_power_cut)
+    before = screen_of(closed)
+    expect before.contains("What the vacuum was thinking") and stars_on(before) == 0
+    closed.type_text("t")
+    expect scenarios.consistently(1s, () => screen_of(closed) == before)
+    press(closed, "n", "Case 2:")
+
+    next = crash(closed, is_power_cut)
+    press(next, "c", "Casebook")
+    expect cases_listed(screen_of(next)) == ["1 Fresh from the Shop ☆☆☆ 0 1"]
+  })
+}
+
+test "a game that's killed keeps each change to its habits, boxes and rooms" with scenarios {
+  on_a_machine(() => {
+    var app = begin_with_seed(11)
+    for keys in [
+      pick_rug_reverse,
+      "\r\r",
+      "{up}u",
+      "x",
+      "{right}bb ",
+      "t\r\r",
+      "\t",
+      "bx ",
+      "e\t",
+    ] {
+      app.type_text(keys)
+      scenarios.wait(100ms)
+      before = screen_of(app)
+      app = crash(app, is_power_cut: false)
+      expect screen_of(app) == before
+    }
+  })
+}
+
+test "a new casebook's first case can't be dealt again by killing the game" with scenarios {
+  on_a_machine(() => {
+    app = begin()
+    before = screen_of(app)
+    expect screen_of(crash(app, is_power_cut: false)) == before
+  })
+}
+
+test "watching writes nothing" with scenarios {
+  on_a_machine(() => {
+    app = begin()
+    before = read_file_bytes(usual_place)
+    press(app, " ", "step 3 of")
+    press(app, "esh{escape}", "Steps 1 to 34")
+    expect read_file_bytes(usual_place) == before
+  })
+}
+
+test "if saving fails, the game stops before it shows what it couldn't record" with scenarios {
+  fault = each(scenarios.DiskFault.full, :error)
+  (keys, sign) =
+    each(("t\r", "Test 1"), ("hyh", "every bump"), ("gy", "What the vacuum was"), ("gyn", "Case 2"))
+
+  on_a_machine(() => {
+    app = begin_with_seed(11)
+    press(app, pick_rug_reverse, "u raise")
+    before = read_file_bytes(usual_place)
+    shown = app.terminal_output().size
+    scenarios.set_disk_fault(fault, checks_next_run: false)
+    app.type_text(keys)
+    expect app.wait_for_exit(1s) == 1
+
+    (drawn, some(printed)) = app.terminal_output()[shown..].cut_text("\x1b[?1049l") else {
+      panic("the terminal is put back")
+    }
+
+    expect not drawn.contains(sign) and not drawn.contains("☆")
+    expect printed.contains("can't save the casebook") and not printed.contains("is saved")
+    expect read_file_bytes(usual_place) == before
+    scenarios.set_disk_fault(:ok)
+    expect stars_on(screen_of(come_back())) == 3
+  })
+}
+
+test "a signal that comes during a save doesn't lose it" with scenarios {
+  on_a_machine(() => {
+    app = begin()
+    scenarios.set_disk_fault(:slow(200ms))
+    app.type_text("hy")
+    scenarios.wait(100ms)
+    app.signal(:term)
+    expect app.wait_for_exit(5s) is not none and not app.terminal_output().contains("can't save")
+    expect stars_on(screen_of(come_back())) == 2
   })
 }
