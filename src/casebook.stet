@@ -29,6 +29,9 @@ pub fn usual_path() -> Path {
 
 // Other games are kept out until the lock is dropped.
 pub fn open(path: Path) -> (Casebook, io.Lock) {
+  // So a file that's refused is left untouched.
+  claim never uses files except [files.read, io.lock]
+
   // This is so that no lock is left beside a file that's refused.
   _ = load(path)
 

@@ -61,6 +61,17 @@ pub Progress is Bytes { is_saved = true }
 
 // A test that's being acted out is kept as its result. A menu, an aim or a question isn't kept.
 pub fn Game.progress(self) -> Progress {
+  claim @has_work_of(result)
+  claim match @mode {
+    :testing(trial, _) => match trial.verdict {
+      :passed => not result.is_at_failed_test
+      :failed(at, step) => result.is_at_failed_test
+        and result.study.room == trial.rooms[at]
+        and result.study.now == step
+    }
+    else => result.study == @study
+  }
+
   var settled = copy self
   if @mode is :testing(trial, _) { settled.finish_test(trial) }
   Progress {
@@ -74,6 +85,16 @@ pub fn Game.progress(self) -> Progress {
   }
 }
 
+// The case, with its secret, rooms, tests and hints, is the same, and so are the record, the habits
+// and the rooms that aren't on the screen.
+pub spec fn Game.has_work_of(self, kept: Progress) -> Bool {
+  @seed == kept.seed
+    and @puzzle == kept.puzzle
+    and @earlier_cases == kept.earlier_cases
+    and @guess == kept.guess
+    and @shelved == kept.shelved
+}
+
 // Compares all but what a game may forget if it's killed. It goes by their bytes, since `==` can't
 // see into a puzzle's generator.
 pub fn Progress.has_same_work(self, other: Progress) -> Bool {
@@ -83,6 +104,16 @@ pub fn Progress.has_same_work(self, other: Progress) -> Bool {
 fn Progress.unwatched(self) -> Progress { Progress { ..self, study: @study.unwatched() } }
 
 pub fn Game.come_back_to(take kept: Progress) -> Game {
+  claim result.has_work_of(kept) and result.study == kept.study and not result.is_playing
+  claim result.stars_on_screen() == kept.puzzle.stars()
+  claim if kept.is_at_failed_test {
+    result.mode is :test_failed
+  } else if kept.puzzle.status is :open {
+    result.mode is :watching
+  } else {
+    result.mode is :case_closed
+  }
+
   var state = Game {
     seed: kept.seed,
     is_practice: false,
@@ -266,6 +297,13 @@ pub fn Game.start_test(edit self) {
   claim @guess == old @guess and @mode is :testing(_, 0)
   claim @puzzle.has_same_secret(old @puzzle)
 
+  // The test counts at once, but the stars on the screen don't give it away.
+  claim @puzzle.tests_taken == old @puzzle.tests_taken + 1
+  claim @stars_on_screen() == (old @puzzle).stars()
+  claim if @mode is :testing(trial, _) {
+    every place in trial.rooms { @puzzle.has_dealt(place) }
+  }
+
   // All of the player's habits are judged, in three new rooms, and only a pass solves the case.
   claim if @mode is :testing(trial, _) {
     trial.rooms.size == 3
@@ -321,7 +359,14 @@ fn end_of(trial: Trial) -> (Size, StepIndex) {
   }
 }
 
-pub fn Game.take_hint(edit self) { @mode = :given_hint(@puzzle.take_hint(@guess.habits)) }
+pub fn Game.take_hint(edit self) {
+  claim @mode is :given_hint(hint)
+    and (old @puzzle).is_next_hint(hint, @guess.habits)
+    and @puzzle.hints == old @puzzle.hints + [hint]
+  claim @stars_on_screen() == max((old @puzzle).stars() - 1, 1)
+
+  @mode = :given_hint(@puzzle.take_hint(@guess.habits))
+}
 
 pub fn Game.give_up(edit self) {
   claim @puzzle.status is :given_up and @puzzle.has_same_secret(old @puzzle)
@@ -331,6 +376,20 @@ pub fn Game.give_up(edit self) {
 }
 
 pub fn Game.closed_cases(self) -> List<ClosedCase> {
+  claim if @puzzle.status is :open {
+    result == @earlier_cases
+  } else {
+    result
+      == @earlier_cases + [
+        ClosedCase {
+          number: @puzzle.number,
+          stars: @puzzle.stars(),
+          tests: @puzzle.tests_taken,
+          hints: @puzzle.hints.size,
+        },
+      ]
+  }
+
   var cases = copy @earlier_cases
   if @puzzle.outcome() is some(latest) { cases.push(latest) }
   cases
@@ -341,6 +400,9 @@ pub fn Game.back_to_case(edit self) {
 }
 
 pub fn Game.next_case(edit self) {
+  claim @closed_cases() == (old self).closed_cases()
+  claim @stars_on_screen() == 3
+
   next = Game.new(@seed, level.case_after(@puzzle.number), @is_practice)
   self = Game { ..next, earlier_cases: @closed_cases() }
 }

@@ -38,7 +38,21 @@ pub type Puzzle {
     deal.needs_every_habit(drive(place, robot.no_boxes, @secret), @secret)
   }
   claim if @status is :solved { @tests_taken > 0 }
+  // Every hint is true of the secret.
+  claim every hint in @hints {
+    if hint is :named(told) {
+      any one in @secret { one.timing == told.timing and one.lamp == told.lamp }
+    }
+  }
   claim every method { @secret == old @secret }
+  // No test or hint is undone, no room is forgotten, and a closed case stays as it is.
+  claim every method {
+    @tests_taken >= old @tests_taken
+      and @hints.size >= (old @hints).size
+      and @hints[..(old @hints).size] == old @hints
+      and (every place in old @rooms { @rooms.has(place) })
+      and (old @status is :open or self == old self)
+  }
 
 pub Puzzle is Bytes
 
@@ -54,6 +68,10 @@ pub fn Puzzle.level(self) -> Level { Level.of_case(@number) }
 
 // Returns what an open case is worth, or what a closed one has earned.
 pub fn Puzzle.stars(self) -> Stars {
+  spec failed_tests = @tests_taken - if @status is :solved { 1 } else { 0 }
+
+  claim result == if @status is :given_up { 0 } else { max(3 - failed_tests - @hints.size, 1) }
+
   match @status {
     :open => stars.worth(@tests_taken + @hints.size)
     :solved => @stars_before_last_test()
@@ -150,6 +168,8 @@ pub data Trial { rooms: List<Room>, verdict: Verdict }
 
 // Tests a guess in rooms that are new to this case. They're dealt without looking at the guess.
 pub fn Puzzle.take_test(edit self, guess: [Habit]) -> Trial {
+  require @status is :open
+  claim @hints == old @hints and @number == old @number
   claim result.rooms.size == test_room_count and @rooms == old @rooms + result.rooms
   claim every at, place in result.rooms {
     not (old @rooms).has(place) and not result.rooms[..at].has(place) and deal.suits(place, @secret)
@@ -182,11 +202,38 @@ pub spec fn Puzzle.has_dealt(self, place: Room) -> Bool { @rooms.has(place) }
 pub spec fn Puzzle.has_same_secret(self, other: Puzzle) -> Bool { @secret == other.secret }
 
 // This doesn't look at the guess, so an offer doesn't say what the hint would be.
-pub fn Puzzle.has_hints_left(self) -> Bool { @secret.any(one => not @is_hinted(one)) }
+pub fn Puzzle.has_hints_left(self) -> Bool {
+  claim result == any one in @secret { @is_news(one, []) }
+
+  @secret.any(one => not @is_hinted(one))
+}
+
+// Neither these habits nor a hint has this one's timing and lamp.
+spec fn Puzzle.is_news(self, one: Habit, guess: [Habit]) -> Bool {
+  (every mine in guess { mine.timing != one.timing or mine.lamp != one.lamp })
+    and not @hints.has(:named(Pairing { timing: one.timing, lamp: one.lamp }))
+}
+
+// The hint has the timing and lamp of the first habit that's news, or says that none is.
+pub spec fn Puzzle.is_next_hint(self, hint: Hint, guess: [Habit]) -> Bool {
+  match hint {
+    :named(told) => any at in 0..@secret.size {
+      @secret[at].timing == told.timing
+        and @secret[at].lamp == told.lamp
+        and @is_news(@secret[at], guess)
+        and every earlier in 0..at { not @is_news(@secret[earlier], guess) }
+    }
+    :nothing_new => every one in @secret { not @is_news(one, guess) }
+  }
+}
 
 fn Puzzle.is_hinted(self, one: Habit) -> Bool { @hints.has(:named(one.pairing())) }
 
 pub fn Puzzle.take_hint(edit self, guess: [Habit]) -> Hint {
+  require @status is :open
+  claim (old self).is_next_hint(result, guess)
+  claim self == Puzzle { ..old self, hints: old @hints + [result] }
+
   first_new = @secret.find_where(one => {
     not @is_hinted(one) and not guess.any(mine => mine.pairing() == one.pairing())
   })
@@ -196,7 +243,11 @@ pub fn Puzzle.take_hint(edit self, guess: [Habit]) -> Hint {
   hint
 }
 
-pub fn Puzzle.give_up(edit self) { @status = :given_up }
+pub fn Puzzle.give_up(edit self) {
+  require @status is :open
+
+  @status = :given_up
+}
 
 // A line of the casebook.
 pub data ClosedCase { number: CaseNumber, stars: Stars, tests: Size, hints: Size }

@@ -5,4 +5,8 @@ pub const max_stars = 3
 pub type Stars = Int where 0 <= it <= max_stars
 
 // Returns what solving a case earns, once this many things have each cost a star.
-pub fn worth(costs: Size) -> Stars { max(max_stars - costs, 1) }
+pub fn worth(costs: Int) -> Stars {
+  require costs >= 0
+
+  max(max_stars - costs, 1)
+}
