@@ -1,4 +1,5 @@
-// Wins the first case in the built program, PROGRAM, on a terminal of its own.
+// Wins the first case in the built program, PROGRAM, on a terminal of its own. Then it fills the
+// casebook, and checks that a real lock keeps a second game out until the first is killed.
 import exec
 import net
 import settings
@@ -8,12 +9,12 @@ import extra/tui
 // Plays the program's output on `screen`, which is a terminal emulator, until that shows `text`.
 fn wait_for(terminal: net.Conn, edit screen: tui.Pane, text: Str) {
   while not screen.frame(0).text().contains(text) {
-    output = tasks.limit_waits(10s, () => terminal.next()) catch _ { none }
+    output = tasks.limit_waits(60s, () => terminal.next()) catch _ { none }
     _ = screen.push(output else panic("it didn't show {text}, but {screen.frame(0).text()}"))
   }
 }
 
-fn main() {
+fn start() -> exec.Child {
   program = settings.text("PROGRAM") else panic("PROGRAM isn't set")
   options = exec.Start {
     input: :terminal,
@@ -24,6 +25,21 @@ fn main() {
   }
 
   :started(child) = exec.start("{program} --casebook book", options) else panic("it didn't start")
+  child
+}
+
+fn expect_exit(child: exec.Child, code: Int) {
+  terminal = Exec.stream(child, :input) else panic("it has no terminal")
+
+  // Read to the end, since it can't end while the terminal's buffer is full.
+  while tasks.limit_waits(10s, () => terminal.next()) is not none {}
+  if not (exec.wait_for_end(child) is :exited(actual) and actual == code) {
+    panic("it didn't exit with {code}")
+  }
+}
+
+fn main() {
+  child = start()
   terminal = Exec.stream(child, :input) else panic("it has no terminal")
   var screen = tui.Pane.new(80, 24, 0)
   wait_for(terminal, edit screen, "How to play")
@@ -41,9 +57,27 @@ fn main() {
   wait_for(terminal, edit screen, "room 2 of 3")
   terminal.add("\r".bytes)
   wait_for(terminal, edit screen, "Solved!")
-  terminal.add("q".bytes)
 
-  // Read to the end, since it can't end while the terminal's buffer is full.
-  while tasks.limit_waits(10s, () => terminal.next()) is not none {}
-  if not exec.wait_for_end(child) is :exited(0) { panic("it didn't end cleanly") }
+  // Case 41 gets 200 tests, which a ghost with one habit fails.
+  terminal.add("n{"gyn".repeat(39)}\r\r{"t\r\r".repeat(199)}t".bytes)
+  wait_for(terminal, edit screen, "Test 200,")
+
+  expect_exit(start(), 1)
+  _ = Exec.signal(child, :kill, false)
+  _ = exec.wait_for_end(child)
+  come_back()
+}
+
+fn come_back() {
+  child = start()
+  terminal = Exec.stream(child, :input) else panic("it has no terminal")
+  var screen = tui.Pane.new(80, 24, 0)
+  for text in ["Case 41: The Eccentric ★☆☆", "Test 200,", "Not yet!"] {
+    wait_for(terminal, edit screen, text)
+  }
+
+  terminal.add("c".bytes)
+  wait_for(terminal, edit screen, "Casebook: 3 stars in all")
+  terminal.add("q".bytes)
+  expect_exit(child, 0)
 }
