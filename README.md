@@ -20,9 +20,10 @@ It needs a terminal of at least 80 by 24.
 
     stet release -o out/vacuum
     out/vacuum
+    out/vacuum --casebook FILE
     out/vacuum --seed 11 --case 4
 
-The cases get harder up to the seventh, and go on for as long as you like. Nothing is saved, but when you quit it prints the seed and the case to come back to. That starts the case over, with the same rooms and the same tests.
+The cases get harder up to the seventh, and go on for as long as you like. Each is worth three stars. A failed test or a hint costs one, but a solved case earns at least one. Giving up earns none, and boxes are free.
 
 | Key | What it does |
 |-|-|
@@ -33,7 +34,18 @@ The cases get harder up to the seventh, and go on for as long as you like. Nothi
 | b | Aim the box, and b again drops it |
 | t | Test the ghost in three new rooms |
 | Tab | Switch between your home and the rooms where a test failed |
+| h | Show your hints, and offer another: the timing and lamp of a habit that you lack |
+| c | List your closed cases and their stars |
 | g, ?, q | Give up, help, quit |
+
+## Your casebook
+The game is saved as you play, and you come back to where you left it. A test counts as soon as you press t.
+
+The casebook is `~/.local/share/vacuum/casebook`, or `vacuum/casebook` under `$XDG_DATA_HOME` or else `%LOCALAPPDATA%` if one of those is set. `--casebook FILE` names another, and quitting says which was used. **To start afresh,** quit, and then delete or move that file, or name a new one. The empty `.lock` file beside it keeps a second game out, and can be left there.
+
+A casebook that's damaged or open in another game is refused with exit code 1, and so is any other file. If a save fails, the game stops the same way, before it shows what it couldn't record.
+
+With `--seed` or `--case` the game is practice, and has no casebook. Quitting prints the seed and the case to come back to. That starts the case over, with the same rooms and the same tests.
 
 ## What's proved
 The help page's rules are written out again in src/rulebook.stet, which calls none of the game's code. The proofs are about the game's state. They stop short of the keys and the screen, and don't say that the game can't crash.
@@ -45,14 +57,23 @@ The help page's rules are written out again in src/rulebook.stet, which calls no
 - The step that's marked is the first where the two robots differ, and there they have the same lamps and take different turns. It's never beyond the steps that you've watched, and playing pauses at it. If there's no mark, they agree as far as you've watched.
 - A test judges all of your habits. It's passed exactly when the ghost matches every step in its three rooms, and that solves the case. The secret itself passes, and so does any phrasing that makes the same turns there. One wrong turn fails.
 - A secret has one to four habits, so it fits in your slots, and neither a test nor giving up changes it. Giving up isn't a win.
+- A case's stars follow from its failed tests and its hints, as above. Starting a test counts it, and leaves the stars that are to be shown as they were.
+- Every hint that names a timing and lamp is true of the secret. It's the first pairing that isn't in your habits or an earlier hint, and "nothing new" means that there's none.
+- Within a case, no test or hint is taken back, no room is forgotten, and once it's closed it stays as it is. It's then listed once, and going on to the next case leaves the list as it was.
+- The progress that's handed over to be saved has the whole case, your record, your habits and your other rooms. It has the room that you're in too, or, during a test, the room and step where that fails. Coming back to that progress restores all of it, paused. That it gets to the file and back is only tested.
+- Opening a casebook only reads it and takes its lock.
 
 ## What's checked as it runs
-Each room is drawn again until it passes a check. It's proved that a room that passes hasn't been dealt since you opened this case, and that at three steps or more the vacuum would turn another way without any one of its habits. So a ghost that has the secret less one habit fails in every room. That dealing ever finds a secret and such rooms is only tested.
+Each room is drawn again until it passes a check. It's proved that a room that passes isn't among those that the case has dealt, which a casebook keeps and practice forgets when you quit, and that at three steps or more the vacuum would turn another way without any one of its habits. So a ghost that has the secret less one habit fails in every room. That dealing ever finds a secret and such rooms is only tested.
+
+A test, a hint and giving up each check that the case is open. A casebook is checked as it's read: its checksum, and that its rooms, boxes and hints fit its secret.
 
 ## What's only tested
 - That each of the 80 habits can be picked from the menu, and that every level can be won that way.
 - That a level's clue is true of its secret, that the vacuum keeps getting around in the rooms that are dealt, and that test rooms don't depend on your guess.
 - That a test is acted out in the rooms that were judged, and that there's none once the secret has been shown.
-- The keys and the screen. Long random games are played beside a plain model (src/model.tests), and after each move the room, the tape, the mark and your habits are read back from the screen (src/scene.tests). The box is checked to be in sight on every free tile. Colors aren't tested.
+- The keys and the screen. Long random games are played beside a plain model (src/model.tests), and after each move the room, the tape, the mark, your habits and the stars are read back from the screen (src/scene.tests). The box is checked to be in sight on every free tile. Colors aren't tested.
 - That the help page's words match the rulebook, and that the tape shows enough to work out every turn.
-- That `--seed` and `--case` repeat a game, that the command for coming back is accepted, and that the terminal is put back.
+- Saving: that a casebook reads back as it was written, that each change is saved before it's shown, and that nothing is lost to a signal, a kill, a power cut or a failed save (src/saving.tests). Also that a bad or busy casebook is refused.
+- That the offer of a hint doesn't give it away, and that none is offered once all have been named.
+- That `--seed` and `--case` repeat a game and leave the casebook alone, that the command for coming back is accepted, and that the terminal is put back.
