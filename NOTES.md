@@ -1,7 +1,7 @@
 # Notes
 
 ## Open questions
-None.
+- **Should z pass over a test or a hint?** The ticket for z calls anything that changes the case a move, but rule 8 says that neither is ever undone, and rule 8 wins. For now each takes one press of z, which goes back to just before it and says that it still counts. Passing over it would save a press, but a z that was meant for the test would then take a habit, and there's no redo.
 
 ## What must always hold
 1. **The vacuum has no other secrets.** Each turn follows from its habits, the lamps that I can see and a small memory of them. It never moves at random.
@@ -11,8 +11,10 @@ None.
 5. **A test is a real test.** Outside practice, its rooms are ones that I haven't seen in this case, however often I've left and come back. In practice, that holds for one sitting. Every secret habit makes a difference in each of them.
 6. **Solid things are solid.** The vacuum never drives through a wall, furniture or my box, and the box never lands on it. Neither the ghost nor a trail hides the box.
 7. **An experiment doesn't rewrite the past.** A box changes only what happens after I drop it.
-8. **Leaving never changes my score.** However the game is stopped, I keep my stars, and no test, hint or giving up is ever undone.
+8. **Leaving never changes my score.** However the game is stopped, I keep my stars, and no test, hint or giving up is ever undone, even by z.
 9. **Every hint is true** of the vacuum's secret.
+10. **A slip never costs me a habit or a box move.** z brings back exactly the ones that I had, in their order.
+11. **Moves are taken back one at a time, newest first,** however much I've looked around in between.
 
 ## Other rules
 - A run is 120 steps long, both when it's watched and in a test. All lamps are dark at its first step.
@@ -27,7 +29,10 @@ None.
 - Case numbers go up to 4294967295, and the case after that is case 7 again.
 - In a window smaller than 80 by 24, the game waits.
 - The stars on the screen don't change until a test has been acted out, and the casebook can't be opened before then.
-- Tab, h and c also work while a failed test's result is shown, and put that message away.
+- Tab, h, c and z also work while a failed test's result is shown, and put that message away, unless z has nothing to take back.
+- z puts every room back as it was, and not just the one on the screen. A room where a test has failed since then stays mine, and comes last under Tab.
+- Dropping the box where it already is counts as a move only if that wipes some tape or a later box move. Raising a habit above its twin isn't a move.
+- What z has to say takes the place of the level's clue until my next key, whether or not that key does anything.
 - A hint that finds nothing new is about the habits that I had then, so a later one may still name a pairing. Such hints are listed together, as a count.
 - A case is in the casebook from the moment that it's closed.
 - A game that's killed may forget the step that I was on and how far I'd watched, but nothing else. If I leave while a failed test's result is shown, I come back to it.
