@@ -76,3 +76,15 @@ fn refusal_of(contents: [u8]) -> Refusal? {
   _ = decode(contents) catch e { return e }
   none
 }
+
+// The game wrote this before it had z.
+const old_casebook: [u8] = embed "before_undo.casebook"
+
+test "an old casebook opens with all of its work, and is written back as it was" {
+  var you = Player.of(Game.come_back_to(decode(old_casebook)))
+  expect encode(you.state.progress()) == copy old_casebook
+  expect you.screen().contains("Case 2:") and you.screen().contains("╭ Test 1") and you.stars() == 1
+  expect you.state.guess.habits == [player.rug_reverse, bump_left]
+  you.press("\t")
+  expect you.screen().contains("╭ Home") and you.screen().contains("BOX")
+}

@@ -30,14 +30,15 @@ pub type Game {
   pub readonly earlier_cases: List<ClosedCase> = [],
   pub readonly puzzle: Puzzle,
   pub readonly study: Study,
-  // The player's other rooms: their home, and each one where a test failed.
-  pub readonly shelved: List<Study> = [],
+  // The player's other rooms: their home, and each one where a test failed. They're frozen so that
+  // a copy of the list is cheap.
+  pub readonly shelved: List<Frozen<Study>> = [],
   pub guess: Guess = Guess.new(),
   pub mode: Mode = :watching,
   pub readonly is_playing: Bool = true,
 }
   // This holds however often the player rewinds, moves the box or changes rooms.
-  claim @puzzle.is_box_fair(@study) and every other in @shelved { @puzzle.is_box_fair(other) }
+  claim @puzzle.is_box_fair(@study) and every other in @shelved { @puzzle.is_box_fair(other.value) }
 
 pub fn Game.new(seed: u32, number: CaseNumber, is_practice: Bool) -> Game {
   dealt = Puzzle.new(seed, number)
@@ -79,7 +80,7 @@ pub fn Game.progress(self) -> Progress {
     earlier_cases: settled.earlier_cases,
     puzzle: settled.puzzle,
     study: settled.study,
-    shelved: settled.shelved,
+    shelved: settled.shelved.map(other => copy other.value),
     guess: settled.guess,
     is_at_failed_test: settled.mode is :test_failed,
   }
@@ -92,7 +93,7 @@ pub spec fn Game.has_work_of(self, kept: Progress) -> Bool {
     and @puzzle == kept.puzzle
     and @earlier_cases == kept.earlier_cases
     and @guess == kept.guess
-    and @shelved == kept.shelved
+    and @shelved.map(other => other.value) == kept.shelved
 }
 
 // Compares all but what a game may forget if it's killed. It goes by their bytes, since `==` can't
@@ -120,7 +121,7 @@ pub fn Game.come_back_to(take kept: Progress) -> Game {
     earlier_cases: kept.earlier_cases,
     puzzle: kept.puzzle,
     study: kept.study,
-    shelved: kept.shelved,
+    shelved: kept.shelved.map(other => Frozen.of(other)),
     guess: kept.guess,
     is_playing: false,
   }
@@ -281,8 +282,8 @@ fn Game.resume(edit self) {
 }
 
 pub fn Game.next_room(edit self) {
-  @shelved.push(@study)
-  @study = @shelved.remove(0)
+  @shelved.push(Frozen.of(@study))
+  @study = @shelved.remove(0).into_owned()
   @is_playing = false
 }
 
@@ -314,7 +315,7 @@ pub fn Game.start_test(edit self) {
   }
 
   trial = @puzzle.take_test(@guess.habits)
-  @shelved.push(@study)
+  @shelved.push(Frozen.of(@study))
   @enter_test_room(trial, 0)
 }
 

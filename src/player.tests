@@ -33,7 +33,7 @@ pub fn Player.with_casebook(seed: u32) -> Player {
   Player.of(Game.new(seed, 1, is_practice: false))
 }
 
-fn Player.of(take state: Game, size: (Int, Int) = (80, 24)) -> Player {
+pub fn Player.of(take state: Game, size: (Int, Int) = (80, 24)) -> Player {
   var player = Player { state, session: ui.Session.new(size) }
   _ = player.screen()
   player
