@@ -17,7 +17,7 @@ pub fn draw(state: Game, runs: Runs) {
       })
 
       ghost_line(state, runs)
-      key_line(playback_hints(state, runs) + ["b box"])
+      key_line(playback_hints(state, runs) + ["b box", "z undo"])
       key_line(guess_hints(state) + ["g give up", "? help", "q quit"])
     }
     :picking(menu) => {
@@ -44,7 +44,7 @@ pub fn draw(state: Game, runs: Runs) {
         style: strong,
       )
       ghost_line(state, runs)
-      key_line(["enter back to work", "tab next room", "h hint", "c casebook"])
+      key_line(["enter back to work", "tab next room", "z undo", "h hint", "c casebook"])
     }
     :reading_hints => if state.puzzle.has_hints_left() {
       hint_view.offer()
@@ -55,7 +55,7 @@ pub fn draw(state: Game, runs: Runs) {
     }
     :given_hint(hint) => {
       hint_view.explain(hint)
-      key_line(["enter back to work", "h hint"])
+      key_line(["enter back to work", "z undo", "h hint"])
     }
     :giving_up => {
       ui.label(" Give up on this case, and see what the vacuum was thinking?", style: strong)

@@ -5,7 +5,7 @@ import ./habit { Habit }
 import ./level { CaseNumber }
 import ./puzzle { ClosedCase, Hint, Puzzle, Trial, test_room_count }
 import ./robot { StepIndex, Trail, drive, first_disagreement, last_step }
-import ./room { Spot }
+import ./room { Room, Spot }
 import ./rulebook
 import ./stars { Stars }
 import ./study { Study }
@@ -33,12 +33,18 @@ pub type Game {
   // The player's other rooms: their home, and each one where a test failed. They're frozen so that
   // a copy of the list is cheap.
   pub readonly shelved: List<Frozen<Study>> = [],
-  pub guess: Guess = Guess.new(),
+  pub readonly guess: Guess = Guess.new(),
   pub mode: Mode = :watching,
   pub readonly is_playing: Bool = true,
+  // How things stood before each move in this case and this sitting, oldest first. The whole game
+  // is copied for every key, so these are frozen too.
+  pub readonly history: List<Frozen<Snapshot>> = [],
 }
   // This holds however often the player rewinds, moves the box or changes rooms.
   claim @puzzle.is_box_fair(@study) and every other in @shelved { @puzzle.is_box_fair(other.value) }
+
+// All that z brings back. The puzzle isn't here, since no test or hint is ever undone.
+pub data Snapshot { guess: Guess, study: Study, shelved: List<Frozen<Study>> }
 
 pub fn Game.new(seed: u32, number: CaseNumber, is_practice: Bool) -> Game {
   dealt = Puzzle.new(seed, number)
@@ -226,6 +232,10 @@ pub fn Game.step_back(edit self) {
   @study.step_back()
 }
 
+pub fn Game.select_previous(edit self) { @guess.select_previous() }
+
+pub fn Game.select_next(edit self) { @guess.select_next() }
+
 pub fn Game.open_menu(edit self) {
   @is_playing = false
   @mode = :picking(@guess.open_menu())
@@ -238,9 +248,23 @@ pub fn Game.keep_habit(edit self, menu: Menu) {
       and (@guess.selected == @guess.habits.size or @guess.habits.size == habit.max_habits)
   }
 
+  before = @snapshot()
   @guess.set(menu.draft)
   @guess.select_next()
+  @record_if_changed(before)
   @mode = :watching
+}
+
+pub fn Game.erase_habit(edit self) {
+  before = @snapshot()
+  @guess.remove()
+  @record_if_changed(before)
+}
+
+pub fn Game.raise_habit(edit self) {
+  before = @snapshot()
+  @guess.move_up()
+  @record_if_changed(before)
 }
 
 // The box starts out over the tile that the vacuum is about to drive to.
@@ -258,14 +282,18 @@ pub fn Game.drop_box(edit self, spot: Spot) {
     @study.box() == spot
   }
 
+  before = @snapshot()
   if @puzzle.drop_box(edit @study, spot) { @resume() }
+  @record_if_changed(before)
 }
 
 pub fn Game.remove_box(edit self) {
   claim @has_same_past(old self) and @study.box() is none
 
   if @study.box() is none { return }
+  before = @snapshot()
   @puzzle.remove_box(edit @study)
+  @record_if_changed(before)
   @resume()
 }
 
@@ -285,6 +313,30 @@ pub fn Game.next_room(edit self) {
   @shelved.push(Frozen.of(@study))
   @study = @shelved.remove(0).into_owned()
   @is_playing = false
+}
+
+fn Game.snapshot(self) -> Snapshot { Snapshot { guess: @guess, study: @study, shelved: @shelved } }
+
+// A key that changes nothing, or only the selection, isn't a move.
+fn Game.record_if_changed(edit self, take before: Snapshot) {
+  if @guess.habits != before.guess.habits or @study != before.study {
+    @history.push(Frozen.of(before))
+  }
+}
+
+// The player keeps any room where a test has failed since the move.
+pub fn Game.take_back(edit self) {
+  before = @history.pop() else return
+  gained = (@shelved + [Frozen.of(@study)]).filter(one => not before.has_room(one.room))
+  @guess = before.guess
+  @study = before.study
+  @shelved = before.shelved + gained
+  @mode = :watching
+  @is_playing = false
+}
+
+fn Snapshot.has_room(self, place: Room) -> Bool {
+  @study.room == place or @shelved.any(other => other.room == place)
 }
 
 pub fn Game.has_ghost(self) -> Bool { not @guess.habits.is_empty() }

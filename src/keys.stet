@@ -22,6 +22,7 @@ pub fn handle(edit state: Game) {
       guess_keys(edit state)
       if ui.is_pressed(:char('b')) { state.pick_up_box() }
       if state.has_ghost() and ui.is_pressed(:char('t')) { state.start_test() }
+      if ui.is_pressed(:char('z')) { state.take_back() }
       if ui.is_pressed(:char('h')) { state.mode = :reading_hints }
       if ui.is_pressed(:char('c')) { state.mode = :reading_casebook }
       if ui.is_pressed(:char('g')) { state.mode = :giving_up }
@@ -39,6 +40,7 @@ pub fn handle(edit state: Game) {
         state.mode = :watching
       }
 
+      if ui.is_pressed(:char('z')) { state.take_back() }
       if ui.is_pressed(:char('h')) { state.mode = :reading_hints }
       if ui.is_pressed(:char('c')) { state.mode = :reading_casebook }
       if ui.is_pressed(:enter) or ui.is_pressed(:escape) { state.mode = :watching }
@@ -48,6 +50,7 @@ pub fn handle(edit state: Game) {
       if ui.is_pressed(:char('n')) or ui.is_pressed(:escape) { state.mode = :watching }
     }
     :given_hint(_) => {
+      if ui.is_pressed(:char('z')) { state.take_back() }
       if ui.is_pressed(:char('h')) { state.mode = :reading_hints }
       if ui.is_pressed(:enter) or ui.is_pressed(:escape) { state.mode = :watching }
     }
@@ -76,11 +79,11 @@ fn playback_keys(edit state: Game) {
 }
 
 fn guess_keys(edit state: Game) {
-  if ui.is_pressed(:up) { state.guess.select_previous() }
-  if ui.is_pressed(:down) { state.guess.select_next() }
+  if ui.is_pressed(:up) { state.select_previous() }
+  if ui.is_pressed(:down) { state.select_next() }
   if ui.is_pressed(:enter) { state.open_menu() }
-  if ui.is_pressed(:char('x')) { state.guess.remove() }
-  if ui.is_pressed(:char('u')) { state.guess.move_up() }
+  if ui.is_pressed(:char('x')) { state.erase_habit() }
+  if ui.is_pressed(:char('u')) { state.raise_habit() }
 }
 
 fn menu_keys(edit state: Game, menu: Menu) {

@@ -1,0 +1,157 @@
+// Taking moves back with z.
+import ./habit { Habit }
+import ./player { Player, down, escape, left, right, up, wallflower }
+
+const a = wallflower[0]
+const b = wallflower[1]
+const c = wallflower[2]
+
+// Starts case 4 of seed 11, paused at step 1, and enters these habits.
+fn player_with(habits: [Habit]) -> Player {
+  var you = Player.new(11, 4)
+  you.press("s")
+  for one in habits { you.add_habit(one) }
+  you
+}
+
+fn Player.is_paused_at(edit self, step: Int) -> Bool {
+  @screen().contains("step {step} of 120, paused")
+}
+
+test "an erased habit comes back in its place, and so does the step that I was on" {
+  var you = player_with([a, b, c])
+  you.press("e{up}{up}")
+  before = you.screen()
+  you.press("x")
+  expect you.screen().contains("× At step 6 ")
+  you.press("dz")
+  expect you.screen() == before and you.is_paused_at(120) and you.stars() == 3
+  expect you.state.guess.habits == [a, b, c] and before.contains("» every 2nd rug")
+  expect not before.contains("×")
+}
+
+test "a raise, an edit and three new habits are taken back one at a time" {
+  var you = player_with([a, b, c])
+  you.press("e{up.repeat(3)}\r{left}{down}{down}\r{down}u")
+  reversing = Habit { ..a, turn: :around }
+  expect you.state.guess.habits == [reversing, c, b]
+  you.press("z")
+  expect you.state.guess.habits == [reversing, b, c] and you.screen().contains("× At step 12 ")
+  you.press("z")
+  expect you.state.guess.habits == [a, b, c] and not you.screen().contains("×")
+  for count in reverse 0..3 {
+    you.press("z")
+    expect you.state.guess.habits == wallflower[..count]
+  }
+
+  expect you.is_paused_at(1) and you.state.runs().ghost is none
+}
+
+test "an early box is taken back, with the later box and the tape that it wiped" {
+  var you = player_with([])
+  you.press("{right.repeat(19)}bb{right.repeat(40)}{left.repeat(55)}bb")
+  expect you.screen().contains("Steps 1 to 5.")
+  you.press("z")
+  expect you.is_paused_at(5) and you.state.study.watched == 59
+  for step in 5..=21 {
+    expect you.is_paused_at(step) and you.screen().contains("BOX") == (step >= 20)
+    if step == 21 { expect you.screen().contains("● bump") }
+    you.press(right)
+  }
+
+  you.press("z")
+  expect you.is_paused_at(20) and you.screen().contains("Steps 1 to 20.")
+  expect you.state.study.boxes.all(box => box is none)
+}
+
+test "looking around isn't a move, and nor is a key that changes nothing" {
+  var you = player_with([a])
+  you.press("xu{up}u\r\r{right.repeat(9)}")
+  you.press("bx\r")  // The vacuum faces a wall, so the aim starts on it.
+  expect you.screen().contains("Something is already there.")
+  you.press("{escape}?\r\thnc{escape}gn\r{down}{escape}z")
+  expect you.screen() == player_with([]).screen() and you.is_paused_at(1)
+}
+
+test "there's no limit to how far back I can go" {
+  set_time_limit(120s)
+  var you = player_with([a, b])
+  you.press("{up}{"u{down}".repeat(500)}{"z".repeat(499)}")
+  expect you.state.guess.habits == [b, a]
+  you.press("z")
+  expect you.state.guess.habits == [a, b]
+  you.press("zz")
+  expect you.state.guess.habits.is_empty()
+}
+
+test "raising a habit above its twin isn't a move" {
+  var you = player_with([a, a])
+  you.press("{up}uz")
+  expect you.state.guess.habits == [a]
+}
+
+test "dropping the box where it is already is a move only if it wipes the tape" {
+  var you = player_with([])
+  you.press("{right.repeat(4)}bb")
+  box = you.state.study.box() else panic("it was dropped")
+  you.state.drop_box(box)
+  you.press("{right.repeat(3)}{left.repeat(3)}")
+  before = you.screen()
+  you.state.drop_box(box)
+  you.press("z")
+  expect you.screen() == before and before.contains("Steps 1 to 8.")
+  you.press("z")
+  expect you.state.study.box() is none
+}
+
+test "z goes back to the room of the move, and puts the other rooms back too" {
+  var you = player_with([a])
+  you.press("t\r\r\t{right.repeat(4)}bb \t")
+  there = you.screen()
+  you.press("\t")
+  home = you.screen()
+  you.press("bxe\tez")
+  expect you.screen() == home and home.contains("╭ Home") and home.contains("BOX")
+  you.press("\t")
+  expect you.screen() == there
+}
+
+test "z doesn't go back past the start of the case" {
+  var you = player_with([a])
+  you.press("gyn")
+  you.add_habit(b)
+  you.press("zzz")
+  expect you.screen().contains("Case 5:") and you.state.guess.habits.is_empty()
+  expect you.state.study.room == you.state.puzzle.home
+}
+
+test "z works wherever h does, and the screen shows it there" {
+  (keys, works) = each(
+    ("", true),
+    (" ", true),
+    ("t\r", true),
+    ("t\r\re", true),
+    ("hy", true),
+    ("\r", false),
+    ("b", false),
+    ("h", false),
+    ("g", false),
+    ("c", false),
+    ("?", false),
+    ("t", false),
+    ("gy", false),
+  )
+
+  var you = player_with([a])
+  you.press(keys)
+  before = you.screen()
+  expect before.contains("z undo") == works and before.contains(" h hint") == works
+  expect not before.contains("…")
+  you.press("zz")
+  if works {
+    expect you.state.guess.habits.is_empty() and you.is_paused_at(1)
+    expect you.screen().contains("╭ Home") and you.state.mode is :watching
+  } else {
+    expect you.screen() == before
+  }
+}
