@@ -1,6 +1,6 @@
 // The bottom of the screen: two lines on how things stand, and then the keys that work now.
 import extra/term_ui as ui
-import ./game { Game, Runs }
+import ./game { Game, Notice, Runs }
 import ./habit_view
 import ./hint_view
 import ./look { muted, run, strong }
@@ -11,7 +11,12 @@ pub fn draw(state: Game, runs: Runs) {
     :reading_help => key_line(["enter play", "q quit"])
     :watching => {
       ui.row(() => {
-        ui.label(" {state.puzzle.level().clue}")
+        if state.notice is some(notice) {
+          notice_line(notice)
+        } else {
+          ui.label(" {state.puzzle.level().clue}")
+        }
+
         ui.spacer()
         key_line(["h hint", "c casebook"])
       })
@@ -45,6 +50,7 @@ pub fn draw(state: Game, runs: Runs) {
       )
       ghost_line(state, runs)
       key_line(["enter back to work", "tab next room", "z undo", "h hint", "c casebook"])
+      if state.notice is some(notice) { notice_line(notice) }
     }
     :reading_hints => if state.puzzle.has_hints_left() {
       hint_view.offer()
@@ -69,6 +75,14 @@ pub fn draw(state: Game, runs: Runs) {
     }
     :reading_casebook => key_line(["↑↓ scroll", "esc back", "q quit"])
   }
+}
+
+fn notice_line(notice: Notice) {
+  message = match notice {
+    :nothing_to_take_back => "There's nothing to take back."
+  }
+
+  ui.label(" {message}", style: strong)
 }
 
 fn outcome_lines(state: Game, runs: Runs) {

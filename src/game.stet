@@ -23,6 +23,9 @@ pub type Mode =
   | case_closed
   | reading_casebook
 
+// What z has to say. It's shown until the next key.
+pub type Notice = nothing_to_take_back
+
 pub type Game {
   pub readonly seed: u32,
   pub readonly is_practice: Bool,
@@ -35,6 +38,7 @@ pub type Game {
   pub readonly shelved: List<Frozen<Study>> = [],
   pub readonly guess: Guess = Guess.new(),
   pub mode: Mode = :watching,
+  pub notice: Notice? = none,
   pub readonly is_playing: Bool = true,
   // How things stood before each move in this case and this sitting, oldest first. The whole game
   // is copied for every key, so these are frozen too.
@@ -326,7 +330,11 @@ fn Game.record_if_changed(edit self, take before: Snapshot) {
 
 // The player keeps any room where a test has failed since the move.
 pub fn Game.take_back(edit self) {
-  before = @history.pop() else return
+  before = @history.pop() else {
+    @notice = :nothing_to_take_back
+    return
+  }
+
   gained = (@shelved + [Frozen.of(@study)]).filter(one => not before.has_room(one.room))
   @guess = before.guess
   @study = before.study

@@ -11,6 +11,14 @@ const test_step_time = 30ms
 const keys_that_close_help: [Key; 4] = [:enter, :escape, :char(' '), :char('?')]
 
 pub fn handle(edit state: Game) {
+  // Any key puts a notice away, and then does what it usually does.
+  if state.notice is not none {
+    ui.intercept_keys(_ => {
+      state.notice = none
+      false
+    })
+  }
+
   match copy state.mode {
     :reading_help => {
       for key in keys_that_close_help {

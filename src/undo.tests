@@ -5,6 +5,7 @@ import ./player { Player, down, escape, left, right, up, wallflower }
 const a = wallflower[0]
 const b = wallflower[1]
 const c = wallflower[2]
+const nothing = "There's nothing to take back."
 
 // Starts case 4 of seed 11, paused at step 1, and enters these habits.
 fn player_with(habits: [Habit]) -> Player {
@@ -45,6 +46,9 @@ test "a raise, an edit and three new habits are taken back one at a time" {
   }
 
   expect you.is_paused_at(1) and you.state.runs().ghost is none
+  expect not you.screen().contains(nothing)
+  you.press("z")
+  expect you.screen().contains(nothing)
 }
 
 test "an early box is taken back, with the later box and the tape that it wiped" {
@@ -122,7 +126,7 @@ test "z doesn't go back past the start of the case" {
   you.add_habit(b)
   you.press("zzz")
   expect you.screen().contains("Case 5:") and you.state.guess.habits.is_empty()
-  expect you.state.study.room == you.state.puzzle.home
+  expect you.state.study.room == you.state.puzzle.home and you.screen().contains(nothing)
 }
 
 test "z works wherever h does, and the screen shows it there" {
@@ -154,4 +158,33 @@ test "z works wherever h does, and the screen shows it there" {
   } else {
     expect you.screen() == before
   }
+}
+
+test "with nothing to take back, the screen says so until my next key, and the vacuum plays on" {
+  key = each(" ", right, "b", "?", "k", escape, "\x1b[5~", "\x01")
+  var you = Player.new(11, 4), other = Player.new(11, 4)
+  you.press(each("z", "zz"))
+  you.wait(3)
+  other.wait(3)
+  (mine, theirs) = (you.screen(), other.screen())
+  expect mine.lines()[20].contains(nothing) and mine.contains(" h hint  c casebook")
+  expect mine.lines()[..20] == theirs.lines()[..20] and mine.lines()[21..] == theirs.lines()[21..]
+  expect mine.contains("step 4 of 120 ")
+
+  you.press(key)
+  other.press(key)
+  expect you.screen() == other.screen()
+}
+
+test "z doesn't go back past coming back, and then leaves a failed test's result on the screen" {
+  var you = Player.with_casebook(11)
+  you.add_habit(a)
+  you.press("t\r")
+  you.leave_and_come_back()
+  before = you.screen()
+  you.press("z")
+  expect you.screen().lines()[..23] == before.lines()[..23] and before.contains("Not yet!")
+  expect you.screen().lines()[23].contains(nothing)
+  you.press("k")
+  expect you.screen() == before
 }
