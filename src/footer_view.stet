@@ -80,6 +80,8 @@ pub fn draw(state: Game, runs: Runs) {
 fn notice_line(notice: Notice) {
   message = match notice {
     :nothing_to_take_back => "There's nothing to take back."
+    :test_still_counts => "You're back before your test, but it still counts."
+    :hint_still_counts => "You're back before your hint, but it still counts."
   }
 
   ui.label(" {message}", style: strong)

@@ -24,7 +24,7 @@ pub type Mode =
   | reading_casebook
 
 // What z has to say. It's shown until the next key.
-pub type Notice = nothing_to_take_back
+pub type Notice = nothing_to_take_back | test_still_counts | hint_still_counts
 
 pub type Game {
   pub readonly seed: u32,
@@ -47,8 +47,9 @@ pub type Game {
   // This holds however often the player rewinds, moves the box or changes rooms.
   claim @puzzle.is_box_fair(@study) and every other in @shelved { @puzzle.is_box_fair(other.value) }
 
-// All that z brings back. The puzzle isn't here, since no test or hint is ever undone.
-pub data Snapshot { guess: Guess, study: Study, shelved: List<Frozen<Study>> }
+// All that z brings back. The puzzle isn't here, since no test or hint is ever undone, and `notice`
+// says so if the move was one of those.
+pub data Snapshot { guess: Guess, study: Study, shelved: List<Frozen<Study>>, notice: Notice? }
 
 pub fn Game.new(seed: u32, number: CaseNumber, is_practice: Bool) -> Game {
   dealt = Puzzle.new(seed, number)
@@ -319,7 +320,9 @@ pub fn Game.next_room(edit self) {
   @is_playing = false
 }
 
-fn Game.snapshot(self) -> Snapshot { Snapshot { guess: @guess, study: @study, shelved: @shelved } }
+fn Game.snapshot(self, notice: Notice? = none) -> Snapshot {
+  Snapshot { guess: @guess, study: @study, shelved: @shelved, notice }
+}
 
 // A key that changes nothing, or only the selection, isn't a move.
 fn Game.record_if_changed(edit self, take before: Snapshot) {
@@ -339,6 +342,7 @@ pub fn Game.take_back(edit self) {
   @guess = before.guess
   @study = before.study
   @shelved = before.shelved + gained
+  @notice = before.notice
   @mode = :watching
   @is_playing = false
 }
@@ -374,6 +378,7 @@ pub fn Game.start_test(edit self) {
       and @puzzle.status == if trial.verdict is :passed { :solved } else { old @puzzle.status }
   }
 
+  @history.push(Frozen.of(@snapshot(:test_still_counts)))
   trial = @puzzle.take_test(@guess.habits)
   @shelved.push(Frozen.of(@study))
   @enter_test_room(trial, 0)
@@ -426,6 +431,7 @@ pub fn Game.take_hint(edit self) {
     and @puzzle.hints == old @puzzle.hints + [hint]
   claim @stars_on_screen() == max((old @puzzle).stars() - 1, 1)
 
+  @history.push(Frozen.of(@snapshot(:hint_still_counts)))
   @mode = :given_hint(@puzzle.take_hint(@guess.habits))
 }
 

@@ -1,6 +1,6 @@
 // Taking moves back with z.
 import ./habit { Habit }
-import ./player { Player, down, escape, left, right, up, wallflower }
+import ./player { Player, down, escape, hints_listed, left, right, up, wallflower }
 
 const a = wallflower[0]
 const b = wallflower[1]
@@ -187,4 +187,53 @@ test "z doesn't go back past coming back, and then leaves a failed test's result
   expect you.screen().lines()[23].contains(nothing)
   you.press("k")
   expect you.screen() == before
+}
+
+test "z goes back to before a test, which still counts, and its room stays mine" {
+  var you = player_with([a, b])
+  you.press("{right.repeat(4)}{up}x")
+  before = you.screen()
+  you.press("t\r")
+  failed_in = copy you.state.study.room
+  you.press(each("z", "\rez", "\tez"))
+  expect you.screen().lines()[1..20] == before.lines()[1..20] and you.stars() == 2
+  expect you.screen().contains("You're back before your test, but it still counts.")
+
+  you.press("z")
+  expect you.state.guess.habits == [a, b] and not you.screen().contains("still counts")
+  you.press("zzz")
+  expect you.screen().contains(nothing) and you.stars() == 2
+  you.press("\t")
+  expect you.screen().contains("╭ Test 1") and you.state.study.room == failed_in
+  you.press("\t")
+  expect you.screen().contains("╭ Home")
+}
+
+test "the test after z has new rooms, and the case earns no more for it" {
+  var you = player_with([a]), other = player_with([a])
+  you.press("t\rzt\r")
+  other.press("t\r\rt\r")
+  expect you.screen() == other.screen() and you.screen().contains("╭ Test 2")
+
+  you.press("z")
+  for one in [b, c] { you.add_habit(one) }
+  you.press("t\r")
+  expect you.screen().contains("It took you 3 tests. You've earned 1 star.")
+}
+
+test "z goes back to before a hint, which still counts and is still listed" {
+  var you = player_with([a])
+  you.press("{up}x{right.repeat(4)}hy{each("z", "\rez")}")
+  expect you.is_paused_at(5) and you.stars() == 2 and you.state.guess.habits.is_empty()
+  expect you.screen().contains("You're back before your hint, but it still counts.")
+  you.press("zh")
+  expect you.state.guess.habits == [a] and you.stars() == 2
+  expect hints_listed(you.screen()) == ["Hint 1: every 3rd bump"]
+}
+
+test "every key fits on the screen, with a mark, another room and a notice" {
+  var you = player_with([a])
+  you.press("et\rz")
+  expect you.screen().contains("d go to ×  tab next room  b box  z undo")
+  expect you.screen().contains("still counts.") and not you.screen().contains("…")
 }
