@@ -18,6 +18,11 @@ data Model {
   is_solved: Bool = false,
   stars: Int = 3,
   hinted: List<Habit> = [],
+  // The tests and hints that z hasn't gone back past.
+  paid_moves: List<Text> = [],
+  // The whole model, less its own past, as it was before each move that z can take back.
+  past: List<Model> = [],
+  notice: Text = "",
 }
 
 type Move =
@@ -39,6 +44,8 @@ type Move =
   | raise
   | take_test
   | take_hint
+  | take_back
+  | take_back_several
   | leave
   | leave_in_test
 
@@ -64,6 +71,8 @@ fn Model.pause_at(edit self, step: Int) {
 // Makes the move in the model, and has the player make it in the game.
 fn Model.make(edit self, move: Move, edit you: Player, edit rng: Rng) {
   count = rng.between(1, 9)
+  if move is not :wait { @notice = "" }
+  before = Model { ..self, past: [] }
   match move {
     :forward => {
       you.press(right.repeat(count))
@@ -132,12 +141,43 @@ fn Model.make(edit self, move: Move, edit you: Player, edit rng: Rng) {
       if not @habits.is_empty() { @take_test(edit you, leaves: move is :leave_in_test) }
     }
     :take_hint => @take_hint(edit you)
+    :take_back => @take_back(edit you)
+    :take_back_several => for _ in 0..count { @take_back(edit you) }
     :leave => {
       you.press(["", "\r{down}", "b", "g", "h", "c", "?"][count % 7])
       you.leave_and_come_back()
       @is_playing = false
     }
   }
+
+  has_changed_case = match move {
+    :pick_any | :pick_from_secret | :erase | :raise => @habits != before.habits
+    :drop_box | :remove_box => @shown != before.shown
+    :take_test | :leave_in_test | :take_hint => @paid_moves != before.paid_moves
+    else => false
+  }
+
+  if move is :leave or (move is :leave_in_test and has_changed_case) {
+    @past = []
+  } else if has_changed_case {
+    @past.push(before)
+  }
+}
+
+fn Model.take_back(edit self, edit you: Player) {
+  you.press("z")
+  then = @past.pop() else {
+    @notice = "nothing to take back"
+    return
+  }
+
+  // A test or a hint isn't undone, so the rooms that have been dealt since then are still mine.
+  dealt_since = @seen[then.seen.size..]
+  kept = (@shelved + [@shown]).filter(one => dealt_since.has(one.room))
+  (@habits, @selected, @shown) = (then.habits, then.selected, then.shown)
+  (@shelved, @is_playing) = (then.shelved + kept, false)
+  paid_since = @paid_moves.split_off(then.paid_moves.size)
+  @notice = if paid_since is [paid] { "your {paid}, but it still counts" } else { "" }
 }
 
 fn Model.lose_star(edit self) {
@@ -158,6 +198,7 @@ fn Model.take_hint(edit self, edit you: Player) {
     }
 
     @lose_star()
+    @paid_moves.push("hint")
   }
 
   you.press(escape)
@@ -204,6 +245,7 @@ fn Model.take_test(edit self, edit you: Player, leaves: Bool) {
     @seen.push(place)
   }
 
+  @paid_moves.push("test")
   expect you.stars() == @stars
   if leaves { you.leave_and_come_back() } else { you.press("\r") }
   for place in trial.rooms {
@@ -228,7 +270,7 @@ test "the game agrees with a plain model, whatever the player does" (seed: u32) 
   var you = Player.new(seed, number)
   home = copy you.state.puzzle.home
   var model = Model { secret: secret_of(seed, number), shown: Scene { room: home }, seen: [home] }
-  for _ in 0..80 {
+  for _ in 0..90 {
     model.make(Move.all[rng.below(Move.all.size)], edit you, edit rng)
     screen = you.screen()
     expect screen.contains("Solved!") == model.is_solved
@@ -238,6 +280,8 @@ test "the game agrees with a plain model, whatever the player does" (seed: u32) 
     if model.is_solved { return }
 
     expect screen.contains(", paused") != model.is_playing
+    clue = you.state.puzzle.level().clue
+    expect screen.lines()[20].contains(if model.notice == "" { clue } else { model.notice })
     expect habits_listed(screen.lines()[5..11]) == model.slots()
     model.shown.expect_on(screen, model.robots())
   }
