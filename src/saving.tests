@@ -5,7 +5,7 @@ import server/scenarios { HostProcess, read_file_bytes, start_command, write_fil
 import ./casebook
 import ./game { Game }
 import ./main
-import ./player { cases_listed, down, escape, left, right, stars_on, up }
+import ./player { cases_listed, down, escape, habits_listed, left, right, stars_on, up }
 
 const usual_place = "/home/me/.local/share/vacuum/casebook"
 const pick_rug_reverse = "\r{right}{down}{right}{down}{down}\r"
@@ -263,6 +263,37 @@ test "a game that's killed keeps each change to its habits, boxes and rooms" wit
   })
 }
 
+test "a habit that z brings back is saved as soon as it shows, but the moves before it aren't"
+    with scenarios {
+  is_power_cut = each(false, true)
+  on_a_machine(() => {
+    app = begin()
+    press(app, "{pick_rug_reverse}\r\r{up}{up}x", "» every bump")
+    expect not screen_of(app).contains("every rug")
+    press(app, "z", "every rug")
+
+    again = crash(app, is_power_cut)
+    press(again, "z", "There's nothing to take back.")
+    expect habits_listed(screen_of(again).lines()[5..11])
+      == ["» every rug → reverse", "every bump → turn left", "(add a habit)"]
+  })
+}
+
+test "z and a kill don't bring back a star, or lose the room of a test" with scenarios {
+  on_a_machine(() => {
+    app = begin_with_seed(11)
+    press(app, "{pick_rug_reverse}bb hy\r", "★★☆")
+    _ = fail_test(app, 1)
+    press(app, "zzzzz", "There's nothing to take back.")
+
+    again = crash(app, is_power_cut: false)
+    expect screen_of(again).contains("╭ Home") and stars_on(screen_of(again)) == 1
+    expect not screen_of(again).contains("BOX") and not screen_of(again).contains("every rug")
+    press(again, "\t", "╭ Test 1")
+    press(again, "h", "Hint 1: every bump")
+  })
+}
+
 test "a new casebook's first case can't be dealt again by killing the game" with scenarios {
   on_a_machine(() => {
     app = begin()
@@ -283,8 +314,13 @@ test "watching writes nothing" with scenarios {
 
 test "if saving fails, the game stops before it shows what it couldn't record" with scenarios {
   fault = each(scenarios.DiskFault.full, :error)
-  (keys, sign) =
-    each(("t\r", "Test 1"), ("hyh", "every bump"), ("gy", "What the vacuum was"), ("gyn", "Case 2"))
+  (keys, sign) = each(
+    ("t\r", "Test 1"),
+    ("hyh", "every bump"),
+    ("gy", "What the vacuum was"),
+    ("gyn", "Case 2"),
+    ("z", "pick a habit"),
+  )
 
   on_a_machine(() => {
     app = begin_with_seed(11)

@@ -62,6 +62,12 @@ fn main() {
   terminal.add("n{"gyn".repeat(39)}\r\r{"t\r\r".repeat(199)}t".bytes)
   wait_for(terminal, edit screen, "Test 200,")
 
+  // z goes back past them all to the empty list, and the next test is still the 201st.
+  terminal.add("\r{"z".repeat(202)}".bytes)
+  wait_for(terminal, edit screen, "There's nothing to take back.")
+  terminal.add("\r\rt".bytes)
+  wait_for(terminal, edit screen, "Test 201,")
+
   expect_exit(start(), 1)
   _ = Exec.signal(child, :kill, false)
   _ = exec.wait_for_end(child)
@@ -72,7 +78,7 @@ fn come_back() {
   child = start()
   terminal = Exec.stream(child, :input) else panic("it has no terminal")
   var screen = tui.Pane.new(80, 24, 0)
-  for text in ["Case 41: The Eccentric ★☆☆", "Test 200,", "Not yet!"] {
+  for text in ["Case 41: The Eccentric ★☆☆", "Test 201,", "Not yet!"] {
     wait_for(terminal, edit screen, text)
   }
 
