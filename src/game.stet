@@ -46,10 +46,29 @@ pub type Game {
 }
   // This holds however often the player rewinds, moves the box or changes rooms.
   claim @puzzle.is_box_fair(@study) and every other in @shelved { @puzzle.is_box_fair(other.value) }
+  claim every before in @history { before.has_fair_boxes(@puzzle) }
+  // Looking around isn't a move, and changes no habit.
+  claim every pub method except [
+    keep_habit,
+    erase_habit,
+    raise_habit,
+    drop_box,
+    remove_box,
+    start_test,
+    take_hint,
+    take_back,
+    next_case,
+  ] {
+    @history == old @history and @guess.habits == old @guess.habits
+  }
 
 // All that z brings back. The puzzle isn't here, since no test or hint is ever undone, and `notice`
 // says so if the move was one of those.
 pub data Snapshot { guess: Guess, study: Study, shelved: List<Frozen<Study>>, notice: Notice? }
+
+pub spec fn Snapshot.has_fair_boxes(self, dealt: Puzzle) -> Bool {
+  dealt.is_box_fair(@study) and every other in @shelved { dealt.is_box_fair(other.value) }
+}
 
 pub fn Game.new(seed: u32, number: CaseNumber, is_practice: Bool) -> Game {
   dealt = Puzzle.new(seed, number)
@@ -117,7 +136,7 @@ fn Progress.unwatched(self) -> Progress { Progress { ..self, study: @study.unwat
 
 pub fn Game.come_back_to(take kept: Progress) -> Game {
   claim result.has_work_of(kept) and result.study == kept.study and not result.is_playing
-  claim result.stars_on_screen() == kept.puzzle.stars()
+  claim result.stars_on_screen() == kept.puzzle.stars() and result.history.is_empty()
   claim if kept.is_at_failed_test {
     result.mode is :test_failed
   } else if kept.puzzle.status is :open {
@@ -248,6 +267,7 @@ pub fn Game.open_menu(edit self) {
 
 // The next slot is selected afterward, so that several habits can be entered in a row.
 pub fn Game.keep_habit(edit self, menu: Menu) {
+  claim @is_recorded(old self, is_move: @guess.habits != old @guess.habits)
   claim if old @guess.selected == (old @guess.habits).size {
     @guess.habits == old @guess.habits + [menu.draft]
       and (@guess.selected == @guess.habits.size or @guess.habits.size == habit.max_habits)
@@ -261,12 +281,16 @@ pub fn Game.keep_habit(edit self, menu: Menu) {
 }
 
 pub fn Game.erase_habit(edit self) {
+  claim @is_recorded(old self, is_move: @guess.habits != old @guess.habits)
+
   before = @snapshot()
   @guess.remove()
   @record_if_changed(before)
 }
 
 pub fn Game.raise_habit(edit self) {
+  claim @is_recorded(old self, is_move: @guess.habits != old @guess.habits)
+
   before = @snapshot()
   @guess.move_up()
   @record_if_changed(before)
@@ -281,6 +305,7 @@ pub fn Game.pick_up_box(edit self) {
 
 // The player goes on aiming if the box can't go there.
 pub fn Game.drop_box(edit self, spot: Spot) {
+  claim @is_recorded(old self, is_move: @study != old @study)
   claim @has_same_past(old self)
   claim if not rulebook.is_solid(spot.column, spot.row, @study.room, none)
       and @puzzle.vacuum_trail(@study)[@study.now].spot != spot {
@@ -293,6 +318,7 @@ pub fn Game.drop_box(edit self, spot: Spot) {
 }
 
 pub fn Game.remove_box(edit self) {
+  claim @is_recorded(old self, is_move: @study != old @study)
   claim @has_same_past(old self) and @study.box() is none
 
   if @study.box() is none { return }
@@ -326,13 +352,40 @@ fn Game.snapshot(self, notice: Notice? = none) -> Snapshot {
 
 // A key that changes nothing, or only the selection, isn't a move.
 fn Game.record_if_changed(edit self, take before: Snapshot) {
+  proved require before.has_fair_boxes(@puzzle)
+
   if @guess.habits != before.guess.habits or @study != before.study {
     @history.push(Frozen.of(before))
   }
 }
 
+// A move adds how things stood to the end of the history, and anything else leaves that alone.
+pub spec fn Game.is_recorded(self, before: Game, is_move: Bool) -> Bool {
+  if not is_move { return @history == before.history }
+  @history.size == before.history.size + 1
+    and @history[..before.history.size] == before.history
+    and @history[before.history.size].guess == before.guess
+    and @history[before.history.size].study == before.study
+    and @history[before.history.size].shelved == before.shelved
+}
+
 // The player keeps any room where a test has failed since the move.
 pub fn Game.take_back(edit self) {
+  claim match (old @history).last() {
+    some(newest) => @history == (old @history)[..(old @history).size - 1]
+      and @guess == newest.guess
+      and @study == newest.study
+      and @shelved.size >= newest.shelved.size
+      and @shelved[..newest.shelved.size] == newest.shelved
+      and @mode is :watching
+      and not @is_playing
+    none => self == Game { ..old self, notice: :nothing_to_take_back }
+  }
+
+  // It's free, but it wins back no star, test or hint, and it loses no room.
+  claim @puzzle == old @puzzle and @earlier_cases == old @earlier_cases
+  claim @has_room((old @study).room) and every other in old @shelved { @has_room(other.room) }
+
   before = @history.pop() else {
     @notice = :nothing_to_take_back
     return
@@ -347,6 +400,10 @@ pub fn Game.take_back(edit self) {
   @is_playing = false
 }
 
+pub spec fn Game.has_room(self, place: Room) -> Bool {
+  @study.room == place or any other in @shelved { other.room == place }
+}
+
 fn Snapshot.has_room(self, place: Room) -> Bool {
   @study.room == place or @shelved.any(other => other.room == place)
 }
@@ -359,6 +416,7 @@ pub fn Game.stars_on_screen(self) -> Stars {
 }
 
 pub fn Game.start_test(edit self) {
+  claim @is_recorded(old self, is_move: true)
   claim @guess == old @guess and @mode is :testing(_, 0)
   claim @puzzle.has_same_secret(old @puzzle)
 
@@ -426,6 +484,7 @@ fn end_of(trial: Trial) -> (Size, StepIndex) {
 }
 
 pub fn Game.take_hint(edit self) {
+  claim @is_recorded(old self, is_move: true)
   claim @mode is :given_hint(hint)
     and (old @puzzle).is_next_hint(hint, @guess.habits)
     and @puzzle.hints == old @puzzle.hints + [hint]
@@ -468,7 +527,7 @@ pub fn Game.back_to_case(edit self) {
 
 pub fn Game.next_case(edit self) {
   claim @closed_cases() == (old self).closed_cases()
-  claim @stars_on_screen() == 3
+  claim @stars_on_screen() == 3 and @history.is_empty()
 
   next = Game.new(@seed, level.case_after(@puzzle.number), @is_practice)
   self = Game { ..next, earlier_cases: @closed_cases() }
