@@ -32,11 +32,14 @@ The cases get harder up to the seventh, and go on for as long as you like. Each 
 | ↑ ↓, x, u | Select a habit, erase it, raise it. The first habit that's due decides |
 | d | Go to the first disagreement |
 | b | Aim the box, and b again drops it |
+| z | Take back your last move. Press it again for the move before |
 | t | Test the ghost in three new rooms |
 | Tab | Switch between your home and the rooms where a test failed |
 | h | Show your hints, and offer another: the timing and lamp of a habit that you lack |
 | c | List your closed cases and their stars |
 | g, ?, q | Give up, help, quit |
+
+A move is anything that changes the case, and looking around isn't one. z puts you back just before it, paused, with the room, step, habits, boxes and tape that you had. It's free, it works wherever h does, and it goes as far back as the start of the case or of this sitting. There's no redo. **A test or a hint still counts** after z has gone back past it: you keep the hint or the room where the test failed, and you don't get the star back.
 
 ## Your casebook
 The game is saved as you play, and you come back to where you left it. A test counts as soon as you press t.
@@ -52,7 +55,7 @@ The help page's rules are written out again in src/rulebook.stet, which calls no
 
 - The vacuum and the ghost do exactly what those rules say, and nothing else. That covers where a robot drives, when each lamp lights, how it's counted, when each habit is due, which habit decides and which way the robot then faces.
 - A robot is never in a wall or furniture. It moves at most one tile, the way that it faces, and never into the box. The box can land on the ghost, though.
-- The box is refused only on furniture or the vacuum. However you rewind, move it or change rooms, it's never on either at any step. Dropping it or taking it away changes nothing that the vacuum did up to the step that you're on.
+- The box is refused only on furniture or the vacuum. However you rewind, move it, change rooms or take moves back, it's never on either at any step. Dropping it or taking it away changes nothing that the vacuum did up to the step that you're on.
 - The ghost drives by all of your habits, with the menu's in the selected slot while that's open, and meets the same room and box as the vacuum.
 - The step that's marked is the first where the two robots differ, and there they have the same lamps and take different turns. It's never beyond the steps that you've watched, and playing pauses at it. If there's no mark, they agree as far as you've watched.
 - A test judges all of your habits. It's passed exactly when the ghost matches every step in its three rooms, and that solves the case. The secret itself passes, and so does any phrasing that makes the same turns there. One wrong turn fails.
@@ -60,6 +63,8 @@ The help page's rules are written out again in src/rulebook.stet, which calls no
 - A case's stars follow from its failed tests and its hints, as above. Starting a test counts it, and leaves the stars that are to be shown as they were.
 - Every hint that names a timing and lamp is true of the secret. It's the first pairing that isn't in your habits or an earlier hint, and "nothing new" means that there's none.
 - Within a case, no test or hint is taken back, no room is forgotten, and once it's closed it stays as it is. It's then listed once, and going on to the next case leaves the list as it was.
+- Each change that you make to your habits, each box move that changes a box or the tape, each test and each hint adds one entry to the history, with the habits, selected slot, rooms, steps, boxes and tape from just before it. Looking around and keys that change nothing leave the history alone. A new case begins with none, and so does coming back.
+- Taking a move back removes just the newest entry and restores all of that exactly, paused. It changes no star, test or hint, and loses no room. With no entry, it changes nothing but the message.
 - The progress that's handed over to be saved has the whole case, your record, your habits and your other rooms. It has the room that you're in too, or, during a test, the room and step where that fails. Coming back to that progress restores all of it, paused. That it gets to the file and back is only tested.
 - Opening a casebook only reads it and takes its lock.
 
@@ -72,7 +77,8 @@ A test, a hint and giving up each check that the case is open. A casebook is che
 - That each of the 80 habits can be picked from the menu, and that every level can be won that way.
 - That a level's clue is true of its secret, that the vacuum keeps getting around in the rooms that are dealt, and that test rooms don't depend on your guess.
 - That a test is acted out in the rooms that were judged, and that there's none once the secret has been shown.
-- The keys and the screen. Long random games are played beside a plain model (src/model.tests), and after each move the room, the tape, the mark, your habits and the stars are read back from the screen (src/scene.tests). The box is checked to be in sight on every free tile. Colors aren't tested.
+- The keys and the screen. Long random games are played beside a plain model (src/model.tests), with z among the moves, and after each one the room, the tape, the mark, your habits and the stars are read back from the screen (src/scene.tests). The box is checked to be in sight on every free tile. Colors aren't tested.
+- That z works wherever h does, that its messages stay until the next key, and that it leaves no room under Tab twice.
 - That the help page's words match the rulebook, and that the tape shows enough to work out every turn.
 - Saving: that a casebook reads back as it was written, that each change is saved before it's shown, and that nothing is lost to a signal, a kill, a power cut or a failed save (src/saving.tests). Also that a bad or busy casebook is refused.
 - That the offer of a hint doesn't give it away, and that none is offered once all have been named.
