@@ -63,7 +63,7 @@ The help page's rules are written out again in src/rulebook.stet, which calls no
 - A case's stars follow from its failed tests and its hints, as above. Starting a test counts it, and leaves the stars that are to be shown as they were.
 - Every hint that names a timing and lamp is true of the secret. It's the first pairing that isn't in your habits or an earlier hint, and "nothing new" means that there's none.
 - Within a case, no test or hint is taken back, no room is forgotten, and once it's closed it stays as it is. It's then listed once, and going on to the next case leaves the list as it was.
-- Each change that you make to your habits, each box move that changes a box or the tape, each test and each hint adds one entry to the history, with the habits, selected slot, rooms, steps, boxes and tape from just before it. Looking around and keys that change nothing leave the history alone. A new case begins with none, and so does coming back.
+- Each change that you make to your habits, each box move that changes a box or the tape, each test and each hint adds one entry to the history, with the habits, selected slot, rooms, steps, boxes and tape from just before it. Looking around leaves the history alone, and so does an edit or a box that changes nothing. A new case begins with none, and so does coming back.
 - Taking a move back removes just the newest entry and restores all of that exactly, paused. It changes no star, test or hint, and loses no room. With no entry, it changes nothing but the message.
 - The progress that's handed over to be saved has the whole case, your record, your habits and your other rooms. It has the room that you're in too, or, during a test, the room and step where that fails. Coming back to that progress restores all of it, paused. That it gets to the file and back is only tested.
 - Opening a casebook only reads it and takes its lock.
