@@ -60,12 +60,12 @@ The help page's rules are written out again in src/rulebook.stet, which calls no
 - The step that's marked is the first where the two robots differ, and there they have the same lamps and take different turns. It's never beyond the steps that you've watched, and playing pauses at it. If there's no mark, they agree as far as you've watched.
 - A test judges all of your habits. It's passed exactly when the ghost matches every step in its three rooms, and that solves the case. The secret itself passes, and so does any phrasing that makes the same turns there. One wrong turn fails.
 - A secret has one to four habits, so it fits in your slots, and neither a test nor giving up changes it. Giving up isn't a win.
-- A case's stars follow from its failed tests and its hints, as above. Starting a test counts it, and leaves the stars that are to be shown as they were.
-- Every hint that names a timing and lamp is true of the secret. It's the first pairing that isn't in your habits or an earlier hint, and "nothing new" means that there's none.
-- Within a case, no test or hint is taken back, no room is forgotten, and once it's closed it stays as it is. It's then listed once, and going on to the next case leaves the list as it was.
-- Each change that you make to your habits, each box move that changes a box or the tape, each test and each hint adds one entry to the history, with the habits, selected slot, rooms, steps, boxes and tape from just before it. Looking around leaves the history alone, and so does an edit or a box that changes nothing. A new case begins with none, and so does coming back.
-- Taking a move back removes just the newest entry and restores all of that exactly, paused. It changes no star, test or hint, and loses no room. With no entry, it changes nothing but the message.
-- The progress that's handed over to be saved has the whole case, your record, your habits and your other rooms. It has the room that you're in too, or, during a test, the room and step where that fails. Coming back to that progress restores all of it, paused. That it gets to the file and back is only tested.
+- A case's stars follow from its failed tests and its hints, as above. A test counts as soon as it starts, but the stars that you're shown don't change then.
+- Every hint that names a timing and lamp is true of the secret. It comes from the first secret habit whose timing and lamp aren't together in one of yours or in an earlier hint, and "nothing new" means that there's no such habit.
+- No test or hint is taken back, and a case remembers which rooms it has dealt. A closed case stays as it is and is listed once, and going on to the next case leaves the list as it was.
+- Each move is remembered once, with the habits, selected slot, rooms, steps, boxes and tape from just before it. The moves are tests, hints, and changes to your habits or the box. Looking around isn't one, and nor is an edit or a box that changes nothing. A new case begins with no moves to take back, and so does coming back.
+- Taking a move back restores exactly what was remembered for the newest one, paused, and leaves the earlier ones to be taken back next. It changes no star, test or hint, and loses no room. With no move to take back, it changes nothing but the message.
+- What the game sets out to save has the whole case, your closed cases, your habits and your other rooms. Outside a test it has the room that you're in too, and during a test that fails it has the room and step where that happens. Coming back restores all of that, paused. That it gets to the file and back is only tested.
 - Opening a casebook only reads it and takes its lock.
 
 ## What's checked as it runs
@@ -77,6 +77,7 @@ A test, a hint and giving up each check that the case is open. A casebook is che
 - That each of the 80 habits can be picked from the menu, and that every level can be won that way.
 - That a level's clue is true of its secret, that the vacuum keeps getting around in the rooms that are dealt, and that test rooms don't depend on your guess.
 - That a test is acted out in the rooms that were judged, and that there's none once the secret has been shown.
+- That Tab and tests keep your rooms, with their boxes and tape.
 - The keys and the screen. Long random games are played beside a plain model (src/model.tests), with z among the moves, and after each one the room, the tape, the mark, your habits and the stars are read back from the screen (src/scene.tests). The box is checked to be in sight on every free tile. Colors aren't tested.
 - That z works wherever h does, that its messages stay until the next key, and that it leaves no room under Tab twice.
 - That the help page's words match the rulebook, and that the tape shows enough to work out every turn.
