@@ -1,7 +1,8 @@
 // Runs the real main several times on one simulated machine, to see what its casebook keeps.
 import file_details
+import io
 import extra/tui
-import server/scenarios { HostProcess, read_file_bytes, start_command, write_file }
+import server/scenarios { HostProcess, read_file_bytes, remove_file, start_command, write_file }
 import ./casebook
 import ./game { Game }
 import ./main
@@ -352,5 +353,71 @@ test "a signal that comes during a save doesn't lose it" with scenarios {
     app.signal(:term)
     expect app.wait_for_exit(5s) is not none and not app.terminal_output().contains("can't save")
     expect stars_on(screen_of(come_back())) == 2
+  })
+}
+
+// The game stops as it does for a failed save, and says why.
+fn expect_stop_for_change(app: HostProcess) {
+  expect app.wait_for_exit(1s) == 1
+  printed = app.terminal_output().cut_text("\x1b[?1049l").1 else panic("the terminal is put back")
+  expect printed.contains("something else changed the casebook") and not printed.contains("saved")
+}
+
+fn rename(from: Path, to: Path) {
+  scenarios.main_host().run_function(() => io.rename(from, to))
+}
+
+test "a backup that's restored during play isn't written over" with scenarios {
+  is_renamed = each(false, true)
+  backup = casebook.encode(Game.new(11, 41, is_practice: false).progress())
+  on_a_machine(() => {
+    app = begin("--casebook book")
+    write_file(if is_renamed { "backup" } else { "book" }, backup)
+    if is_renamed { rename("backup", "book") }
+    app.type_text("q")
+    expect_stop_for_change(app)
+    expect read_file_bytes("book") == backup
+    expect screen_of(come_back("--casebook book")).contains("Case 41:")
+  })
+}
+
+test "notes that are put in the casebook's place are kept, and no hint is shown" with scenarios {
+  on_a_machine(() => {
+    app = begin()
+    write_file(usual_place, "my notes")
+    app.type_text("hy")
+    expect_stop_for_change(app)
+    expect not app.terminal_output().contains("every bump")
+    expect scenarios.read_file(usual_place) == "my notes"
+    expect_refusal("", "this isn't a casebook")
+  })
+}
+
+test "a casebook that's deleted, or replaced by a copy of itself, is still saved" with scenarios {
+  is_deleted = each(true, false)
+  on_a_machine(() => {
+    app = begin("--casebook book")
+    write_file("twin", read_file_bytes("book") else panic("it was saved"))
+    if is_deleted { remove_file("book") } else { rename("twin", "book") }
+    press(app, "hy", "One of its habits begins")
+    quit(app)
+
+    again = come_back("--casebook book")
+    press(again, "h", "Hint 1: every bump")
+    expect stars_on(screen_of(again)) == 2
+  })
+}
+
+test "a second game's work is kept, though the lock that kept it out was deleted" with scenarios {
+  on_a_machine(() => {
+    first = begin()
+    remove_file("{usual_place}.lock")
+    second = come_back()
+    press(second, "gyngyn", "Case 3:")
+    quit(second)
+
+    first.type_text("q")
+    expect_stop_for_change(first)
+    expect screen_of(come_back()).contains("Case 3:")
   })
 }
