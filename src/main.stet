@@ -3,6 +3,7 @@
 //
 // Runs the game on the terminal until the player quits.
 import cli
+import file_changes { Snapshot }
 import io
 import screen_io { ScreenIo }
 import terminal
@@ -11,6 +12,9 @@ import ./casebook { Casebook }
 import ./game { Game }
 import ./level { CaseNumber }
 import ./view
+
+// No file is ever written without a check of what it holds.
+claim never uses files except [files.read, io.lock, io.make_folders, Snapshot.replace_if_unchanged]
 
 // What Is the Vacuum Thinking: watch a robot vacuum, and work out its secret habits.
 data Options {

@@ -15,6 +15,8 @@ fn on_a_machine(scene: fn()) {
   scenarios.run(main.main, autostart: false, settings: ["HOME=/home/me"], scene: scene)
 }
 
+fn all_files() -> Map<Text, List<u8>> { scenarios.main_host().edit_disk(disk => copy disk.files) }
+
 fn screen_of(app: HostProcess) -> Text {
   var pane = tui.Pane.new(80, 24, 0)
   _ = pane.push(app.terminal_output().bytes)
@@ -115,22 +117,22 @@ test "practice is marked, and neither reads nor writes a casebook" with scenario
   (arguments, has_book) = (each("--seed 11", "--case 1", "--seed 11 --case 1"), each(true, false))
   on_a_machine(() => {
     if has_book { write_file(usual_place, "hello") }
-    files = scenarios.main_host().edit_disk(disk => copy disk.files)
+    files = all_files()
     app = begin(arguments)
     press(app, "hy\rgync", "Casebook: 0 stars")
     expect screen_of(app).contains("Practice")
     quit(app)
     expect app.terminal_output().contains("To come back to this case: vacuum --seed")
-    expect scenarios.main_host().edit_disk(disk => copy disk.files) == files
+    expect all_files() == files
   })
 }
 
 fn expect_refusal(arguments: Str, message: Str) {
-  files = scenarios.main_host().edit_disk(disk => copy disk.files)
+  files = all_files()
   app = start_command(arguments, has_terminal: true)
   expect app.wait_for_exit(1s) == 1
   expect app.terminal_output().contains(message) and not app.terminal_output().contains("\x1b")
-  expect scenarios.main_host().edit_disk(disk => copy disk.files) == files
+  expect all_files() == files
 }
 
 test "a casebook that's cut in half is refused, and so is any other file" with scenarios {
@@ -419,5 +421,74 @@ test "a second game's work is kept, though the lock that kept it out was deleted
     first.type_text("q")
     expect_stop_for_change(first)
     expect screen_of(come_back()).contains("Case 3:")
+  })
+}
+
+type Meddling = emptied | cut_short | added_to | one_bit | older_save | other_game | folder
+
+// Changes the casebook behind the game's back. `older` is what the game had before its last save.
+fn meddle(how: Meddling, older: [u8]) {
+  var contents = read_file_bytes(usual_place) else panic("it was saved")
+  match how {
+    :emptied => contents.clear()
+    :cut_short => contents.truncate(contents.size - 1)
+    :added_to => contents.push('\n')
+    :one_bit => contents[contents.size / 2] ^= 1
+    :older_save => contents = copy older
+    :other_game => contents = casebook.encode(Game.new(12, 1, is_practice: false).progress())
+    :folder => {
+      remove_file(usual_place)
+      return write_file("{usual_place}/notes", "my notes")
+    }
+  }
+
+  write_file(usual_place, contents)
+}
+
+test "whatever changed the casebook, and whatever saves it next, no file is touched"
+    with scenarios {
+  set_time_limit(120s)
+  how = each(Meddling.all)
+  keys = each("q", "\x03", "t", "hy", "gy", "bb", "\r\r", "z")
+  on_a_machine(() => {
+    app = begin_with_seed(11)
+    older = read_file_bytes(usual_place) else panic("it was saved")
+    press(app, pick_rug_reverse, "u raise")
+    meddle(how, older)
+    files = all_files()
+
+    // Looking around saves nothing, so the game goes on.
+    press(app, "e", "step 120 of 120")
+    app.type_text(keys)
+    expect_stop_for_change(app)
+    expect all_files() == files
+  })
+}
+
+test "a change is kept if the game has only read the casebook, and a signal stops it"
+    with scenarios {
+  how = each(Meddling.all)
+  on_a_machine(() => {
+    quit(begin())
+    app = come_back()
+    meddle(how, older: [])
+    files = all_files()
+    app.signal(:term)
+    expect app.wait_for_exit(1s) is not none and all_files() == files
+    expect app.terminal_output().contains("something else changed the casebook")
+  })
+}
+
+test "a change is kept though it comes while a save is waiting for a slow disk" with scenarios {
+  is_deleted = each(false, true)
+  on_a_machine(() => {
+    app = begin()
+    if is_deleted { remove_file(usual_place) }
+    scenarios.set_disk_fault(:slow(200ms))
+    app.type_text("hy")
+    scenarios.wait(100ms)
+    write_file(usual_place, "my notes")
+    expect_stop_for_change(app)
+    expect scenarios.read_file(usual_place) == "my notes"
   })
 }
