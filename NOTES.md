@@ -15,6 +15,7 @@
 9. **Every hint is true** of the vacuum's secret.
 10. **A slip never costs me a habit or a box move.** z brings back exactly the ones that I had, in their order.
 11. **Moves are taken back one at a time, newest first,** however much I've looked around in between.
+12. **The game doesn't write over anything that it hasn't itself read or saved,** and the casebooks that I already have still open.
 
 ## Other rules
 - A run is 120 steps long, both when it's watched and in a test. All lamps are dark at its first step.
@@ -36,5 +37,6 @@
 - A hint that finds nothing new is about the habits that I had then, so a later one may still name a pairing. Such hints are listed together, as a count.
 - A case is in the casebook from the moment that it's closed.
 - A game that's killed may forget the step that I was on and how far I'd watched, but nothing else. If I leave while a failed test's result is shown, I come back to it.
+- A folder or a pipe that's put in the casebook's place during play counts as a change to it, and so does an earlier save of the same game.
 - An empty file isn't a casebook. The folder of a casebook that `--casebook` names has to exist.
 - `--case` without `--seed` is practice with a drawn seed, which the way back shows.

@@ -48,6 +48,8 @@ The casebook is `~/.local/share/vacuum/casebook`, or `vacuum/casebook` under `$X
 
 A casebook that's damaged or open in another game is refused with exit code 1, and so is any other file. If a save fails, the game stops the same way, before it shows what it couldn't record.
 
+**If something else changes the casebook while you play,** such as a backup that you restore, the game leaves the file as it is. At its next save, quitting included, it stops as for a failed save and says why, and the next start opens or refuses whatever is there. Only the contents count, and a casebook that's deleted is written again. The limit is that the game looks at the file just before it replaces it, so a change in the instant between the two can still be lost.
+
 With `--seed` or `--case` the game is practice, and has no casebook. Quitting prints the seed and the case to come back to. That starts the case over, with the same rooms and the same tests.
 
 ## What's proved
@@ -67,6 +69,7 @@ The help page's rules are written out again in src/rulebook.stet, which calls no
 - Taking a move back restores exactly what was remembered for the newest one, paused, and leaves the earlier ones to be taken back next. It changes no star, test or hint, and loses no room. With no move to take back, it changes nothing but the message.
 - What the game sets out to save has the whole case, your closed cases, your habits and your other rooms. Outside a test it has the room that you're in too, and during a test that fails it has the room and step where that happens. Coming back restores all of that, paused. That it gets to the file and back is only tested.
 - Opening a casebook only reads it and takes its lock.
+- The game writes nothing but its casebook, that file's folder and its lock. A save asks Stet's library to write only where there's no file, or over the very bytes that this game last read or saved. That the library then leaves any other file alone is only tested.
 
 ## What's checked as it runs
 Each room is drawn again until it passes a check. It's proved that a room that passes isn't among those that the case has dealt, which a casebook keeps and practice forgets when you quit, and that at three steps or more the vacuum would turn another way without any one of its habits. So a ghost that has the secret less one habit fails in every room. That dealing ever finds a secret and such rooms is only tested.
@@ -81,6 +84,6 @@ A test, a hint and giving up each check that the case is open. A casebook is che
 - The keys and the screen. Long random games are played beside a plain model (src/model.tests), with z among the moves, and after each one the room, the tape, the mark, your habits and the stars are read back from the screen (src/scene.tests). The box is checked to be in sight on every free tile. Colors aren't tested.
 - That z works wherever h does, that its messages stay until the next key, and that it leaves no room under Tab twice.
 - That the help page's words match the rulebook, and that the tape shows enough to work out every turn.
-- Saving: that a casebook reads back as it was written, that each change is saved before it's shown, and that nothing is lost to a signal, a kill, a power cut or a failed save (src/saving.tests). Also that a bad or busy casebook is refused.
+- Saving: that a casebook reads back as it was written, that each change is saved before it's shown, and that nothing is lost to a signal, a kill, a power cut or a failed save (src/saving.tests). Also that a bad or busy casebook is refused, and that the game stops and says so if something else has changed its casebook.
 - That the offer of a hint doesn't give it away, and that none is offered once all have been named.
 - That `--seed` and `--case` repeat a game and leave the casebook alone, that the command for coming back is accepted, and that the terminal is put back.

@@ -1,6 +1,7 @@
 // The file that a game is kept in.
 import bytes
 import crc
+import file_changes { Snapshot }
 import file_details
 import io
 import settings
@@ -15,8 +16,13 @@ pub table Refusal | message: LogLine {
   in_use          | "another game has this casebook open"
 }
 
-// `saved` is what the file holds, or none if it hasn't been begun.
-pub type Casebook { pub readonly path: Path, pub readonly saved: Progress? }
+// `known` is what this game last read or saved. `saved` is the progress in that, or none if the
+// casebook hasn't been begun.
+pub type Casebook {
+  pub readonly path: Path,
+  pub readonly saved: Progress? = none,
+  known: Snapshot = Snapshot { bytes: none },
+}
 
 pub fn usual_path() -> Path {
   folder = settings.path("XDG_DATA_HOME/vacuum")
@@ -43,24 +49,53 @@ pub fn open(path: Path) -> (Casebook, io.Lock) {
     fail Refusal.in_use
   }
 
-  (Casebook { path, saved: load(path) }, lock)
+  (load(path), lock)
 }
 
-fn load(path: Path) -> Progress? {
+fn load(path: Path) -> Casebook {
+  claim if succeeds and result.known.bytes is some(kept) {
+    any io.File.read_all(_) returned found { found == kept }
+  }
+
   file = file_details.open_regular_file(path) catch io.Error { reason: :missing, .. } {
-    return none
+    return Casebook { path }
   }
 
   // Some other file could be too large to read.
   if file.read_exact(0, heading.size) != copy heading.bytes { fail Refusal.not_a_casebook }
-  decode(file.read_all())
+  contents = file.read_all()
+  Casebook { path, saved: decode(contents), known: Snapshot { bytes: contents } }
 }
 
 // A signal doesn't cut this short.
 pub fn Casebook.save(edit self, state: Game) {
+  // It writes only where there's no file, or over what this game last read or saved.
+  claim before Snapshot.replace_if_unchanged(expected, _, _, _) {
+    expected.bytes is none or expected.bytes == old @known.bytes
+  }
+
+  claim if succeeds {
+    any Snapshot.replace_if_unchanged(_, _, written, _) returned _ { @known.bytes == written }
+  } else {
+    @known.bytes == old @known.bytes
+  }
+
   progress = state.progress()
-  as_cleanup(() => io.save(@path, encode(progress)))
+  contents = encode(progress)
+  as_cleanup(() => {
+    @known.replace_if_unchanged(@path, contents) catch io.Error { reason: :changed, .. } {
+      // A casebook that was deleted is written again.
+      Snapshot { bytes: none }.replace_if_unchanged(@path, contents)
+    }
+  })
+
   @saved = progress
+  @known = Snapshot { bytes: contents }
+}
+
+// Returns whether a save failed because the casebook was changed, or something has taken its place.
+pub fn was_changed(failure: io.Error) -> Bool {
+  failure.reason is :changed | :is_folder | :not_file
 }
 
 // Watching the vacuum isn't worth a write at every step.

@@ -15,6 +15,7 @@ import ./view
 
 // No file is ever written without a check of what it holds.
 claim never uses files except [files.read, io.lock, io.make_folders, Snapshot.replace_if_unchanged]
+claim never uses Snapshot.replace_if_unchanged except [Casebook.save]
 
 // What Is the Vacuum Thinking: watch a robot vacuum, and work out its secret habits.
 data Options {
@@ -102,7 +103,11 @@ fn play_from(path: Path) -> u8 {
     return io.report(1, "vacuum: can't use the terminal: {e}")
   }
 
-  sitting.save_at_end() catch e { return io.report(1, "vacuum: can't save the casebook: {e}") }
+  sitting.save_at_end() catch e {
+    if not casebook.was_changed(e) { return io.report(1, "vacuum: can't save the casebook: {e}") }
+    return io.report(1, "vacuum: can't save {path}: something else changed the casebook")
+  }
+
   Console.print("Your casebook is saved in {path}")
   code
 }

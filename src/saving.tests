@@ -437,7 +437,7 @@ fn meddle(how: Meddling, older: [u8]) {
     :older_save => contents = copy older
     :other_game => contents = casebook.encode(Game.new(12, 1, is_practice: false).progress())
     :folder => {
-      remove_file(usual_place)
+      scenarios.main_host().run_function(() => io.remove(usual_place))
       return write_file("{usual_place}/notes", "my notes")
     }
   }
