@@ -1,7 +1,7 @@
 // Whole games, played through the keys and the screen.
 import ./habit { Turn }
 import ./judge
-import ./player { Player, bump_left, escape, right, secret_of }
+import ./player { Player, bump_left, escape, habits_listed, in_words, right, secret_of }
 import ./room { Room }
 import ./scene { Scene }
 import ./senses { Lamp }
@@ -158,4 +158,37 @@ test "no keys put the box on the vacuum, cut off the screen or leak the secret" 
     expect not screen.contains("What the vacuum was") or you.state.puzzle.status is not :open
     for at, step in you.state.runs().vacuum { expect you.state.study.boxes[at] != step.spot }
   }
+}
+
+test "an order that the home can't tell from the secret's wins with three stars" {
+  // The habit at `swapped` changes places with the next.
+  (seed, number, swapped, words) = each(
+    (u32(83), 7, 1, "end of crumbs → reverse, every rug → turn right"),
+    (u32(93), 5, 0, "every crumbs → turn left, step after crumbs → reverse"),
+    (u32(62), 4, 0, "every 2nd crumbs → reverse, every 2nd wall → turn right"),
+  )
+
+  secret = secret_of(seed, number)
+  var mine = copy secret
+  mine.swap(swapped, swapped + 1)
+  expect mine[swapped..swapped + 2].map(in_words).join(", ") == words
+
+  var you = Player.new(seed, number)
+  for one in mine { you.add_habit(one) }
+  you.press("t\r")
+  expect you.screen().contains("It took you 1 test.") and you.stars() == 3
+  expect habits_listed(you.screen().lines()[12..20]) == secret.map(in_words)
+}
+
+test "an order that one drop of the box would expose can still fail" {
+  var you = Player.new(28, 2)
+  you.add_habit(Habit { ..bump_left, lamp: :rug })
+  you.add_habit(Habit { ..bump_left, turn: :around })
+  you.press("e")
+  expect you.screen().contains("Your ghost matches as far as step 120.")
+  you.press("s{right.repeat(9)}bb{right}")
+  expect you.screen().contains("× At step 11 ")
+  you.press("t\r")
+  expect you.screen().contains("Test 1, room 1 of 3") and you.screen().contains("× At step 117 ")
+  expect you.screen().contains("Not yet!") and you.stars() == 2
 }
