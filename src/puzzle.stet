@@ -5,6 +5,7 @@ import ./deal
 import ./habit { Habit, Habits, Pairing }
 import ./judge { Verdict }
 import ./level { CaseNumber, Level }
+import ./orders
 import ./robot { StepIndex, Trail, drive }
 import ./room { Room, Spot }
 import ./rulebook
@@ -179,6 +180,11 @@ pub fn Puzzle.take_test(edit self, guess: [Habit]) -> Trial {
   claim @secret == old @secret and result.verdict == judge.verdict(result.rooms, @secret, guess)
   claim @tests_taken == old @tests_taken + 1
   claim @status == if result.verdict is :passed { :solved } else { old @status }
+
+  // The vacuum's own habits never fail over an order that the home couldn't have shown.
+  claim if is_permutation(guess, @secret) and orders.is_never_exposed(@home, @secret, guess) {
+    result.verdict is :passed
+  }
 
   for _ in 0..test_room_count {
     place = deal.fresh_room(edit @rng, @secret, @rooms)
