@@ -16,6 +16,7 @@
 10. **A slip never costs me a habit or a box move.** z brings back exactly the ones that I had, in their order.
 11. **Moves are taken back one at a time, newest first,** however much I've looked around in between.
 12. **The game doesn't write over anything that it hasn't itself read or saved,** and the casebooks that I already have still open.
+13. **With the vacuum's own habits, I never fail a test over an order** that neither watching nor one drop of the box at home could have shown me.
 
 ## Other rules
 - A run is 120 steps long, both when it's watched and in a test. All lamps are dark at its first step.
@@ -26,6 +27,7 @@
 - Playing pauses at the first disagreement. Nothing is marked beyond the steps that have been watched.
 - Each room has one box. Moving or removing it holds from the current step to the end, replaces any later moves, and wipes the tape after that step. Test rooms have no box.
 - Test rooms are dealt without looking at the guess, so a guess that differs from the secret only in ways that they don't bring out still wins. A ghost needn't match at home: the test rooms alone decide.
+- For rule 13, a drop is on any free tile at any step, and the box then stays there to the end of the run. What a box could show in the room of a failed test doesn't count.
 - A room is dealt only if the vacuum keeps getting around in it, when there's no box: it visits at least 32 tiles, at least 8 in each sixth of the run, and never spends more than 4 steps in a row on one.
 - Case numbers go up to 4294967295, and the case after that is case 7 again.
 - In a window smaller than 80 by 24, the game waits.

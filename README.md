@@ -25,6 +25,8 @@ It needs a terminal of at least 80 by 24.
 
 The cases get harder up to the seventh, and go on for as long as you like. Each is worth three stars. A failed test or a hint costs one, but a solved case earns at least one. Giving up earns none, and boxes are free.
 
+**You never lose a star over an order that your home can't show.** If the vacuum's own habits in another order match its whole run at home, both with no box and after every possible single drop of it, that order passes every test. An order that one drop would expose may fail, and so may any other guess that fits the home. The test rooms alone decide.
+
 | Key | What it does |
 |-|-|
 | Space, ← →, s, e | Play or pause, step, go to the start, go to the end |
@@ -61,6 +63,7 @@ The help page's rules are written out again in src/rulebook.stet, which calls no
 - The ghost drives by all of your habits, with the menu's in the selected slot while that's open, and meets the same room and box as the vacuum.
 - The step that's marked is the first where the two robots differ, and there they have the same lamps and take different turns. It's never beyond the steps that you've watched, and playing pauses at it. If there's no mark, they agree as far as you've watched.
 - A test judges all of your habits. It's passed exactly when the ghost matches every step in its three rooms, and that solves the case. The secret itself passes, and so does any phrasing that makes the same turns there. One wrong turn fails.
+- The vacuum's own habits pass every test in any order that matches its whole run at home, both with no box and after every possible single drop.
 - A secret has one to four habits, so it fits in your slots, and neither a test nor giving up changes it. Giving up isn't a win.
 - A case's stars follow from its failed tests and its hints, as above. A test counts as soon as it starts, but the stars that you're shown don't change then.
 - Every hint that names a timing and lamp is true of the secret. It comes from the first secret habit whose timing and lamp aren't together in one of yours or in an earlier hint, and "nothing new" means that there's no such habit.
@@ -72,13 +75,14 @@ The help page's rules are written out again in src/rulebook.stet, which calls no
 - The game writes nothing but its casebook, that file's folder and its lock. A save asks Stet's library to write only where there's no file, or over the very bytes that this game last read or saved. That the library then leaves any other file alone is only tested.
 
 ## What's checked as it runs
-Each room is drawn again until it passes a check. It's proved that a room that passes isn't among those that the case has dealt, which a casebook keeps and practice forgets when you quit, and that at three steps or more the vacuum would turn another way without any one of its habits. So a ghost that has the secret less one habit fails in every room. That dealing ever finds a secret and such rooms is only tested.
+Each room is drawn again until it passes a check. It's proved that a room that passes isn't among those that the case has dealt, which a casebook keeps and practice forgets when you quit, and that at three steps or more the vacuum would turn another way without any one of its habits. So a ghost that has the secret less one habit fails in every room. A test room is also drawn again if it would fail an order that the home can't show, which is how that rule is kept. That dealing ever finds a secret and such rooms is only tested.
 
 A test, a hint and giving up each check that the case is open. A casebook is checked as it's read: its checksum, and that its rooms, boxes and hints fit its secret.
 
 ## What's only tested
 - That each of the 80 habits can be picked from the menu, and that every level can be won that way.
 - That a level's clue is true of its secret, that the vacuum keeps getting around in the rooms that are dealt, and that test rooms don't depend on your guess.
+- That the rule about orders passes over no other rooms, so a seed keeps its tests up to the first room that breaks it (src/orders.tests).
 - That a test is acted out in the rooms that were judged, and that there's none once the secret has been shown.
 - That Tab and tests keep your rooms, with their boxes and tape.
 - The keys and the screen. Long random games are played beside a plain model (src/model.tests), with z among the moves, and after each one the room, the tape, the mark, your habits and the stars are read back from the screen (src/scene.tests). The box is checked to be in sight on every free tile. Colors aren't tested.

@@ -5,6 +5,7 @@ import ./furnish
 import ./habit { Habit, Habits, all_habits, choose }
 import ./judge
 import ./level { Level }
+import ./orders
 import ./robot { Step, Trail, drive, no_boxes }
 import ./room { Room }
 import ./rulebook
@@ -37,13 +38,31 @@ pub fn random_secret(edit rng: Rng, level: Level) -> Habits {
   }
 }
 
-pub fn fresh_room(edit rng: Rng, secret: [Habit], seen: [Room]) -> Room {
+// A ghost with any of the lists of habits in `must_pass` follows the vacuum across the room.
+pub fn fresh_room(
+  edit rng: Rng,
+  secret: [Habit],
+  seen: [Room],
+  must_pass: [List<Habit>] = [],
+) -> Room {
   claim not seen.has(result) and suits(result, secret)
   claim shows_every_habit(result, secret)
+  claim every habits in must_pass { judge.follows(result, secret, habits, robot.step_count) }
 
   loop {
     place = furnish.random_room(edit rng)
-    if not seen.has(place) and suits(place, secret) { return place }
+    if not seen.has(place) and suits(place, secret) {
+      trail = drive(place, no_boxes, secret)
+      if must_pass.all(habits => orders.explains(habits, trail)) {
+        prove every habits in must_pass {
+          judge.follows(place, secret, habits, robot.step_count)
+        } by {
+          robot.phrasing_is_ignored(place, no_boxes, secret, habits)
+        }
+
+        return place
+      }
+    }
   }
 }
 

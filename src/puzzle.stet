@@ -186,8 +186,9 @@ pub fn Puzzle.take_test(edit self, guess: [Habit]) -> Trial {
     result.verdict is :passed
   }
 
+  must_pass = orders.unexposed(@home, @secret)
   for _ in 0..test_room_count {
-    place = deal.fresh_room(edit @rng, @secret, @rooms)
+    place = deal.fresh_room(edit @rng, @secret, @rooms, must_pass)
     @rooms.push(place)
   }
 

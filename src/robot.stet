@@ -114,6 +114,14 @@ fn roll(from: Step, place: Room, box: Spot?) -> Arrival {
   Arrival { spot, senses, heading: from.heading, crumbs_left }
 }
 
+// Returns the tiles that a robot feels between one step and the next: the one ahead, and the one on
+// its left as it arrives. A box anywhere else would have made no difference.
+pub fn tiles_felt(from: Step, to: Step) -> List<Spot> {
+  [from.spot.toward(from.heading), to.spot.toward(turned(from.heading, :left))].filter_map(
+    tile => tile
+  )
+}
+
 fn is_solid(place: Room, box: Spot?, neighbor: Spot?) -> Bool {
   if neighbor is some(spot) { not place.is_open(spot) or box == spot } else { true }
 }
