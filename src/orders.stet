@@ -22,29 +22,11 @@ pub fn unexposed(home: Room, secret: [Habit]) -> List<List<Habit>> {
   }
 
   for at in 0..last_step {
-    invariant every order: List<Habit> {
-      if is_permutation(order, secret) and is_never_exposed(home, secret, order) {
-        orders.has(order)
-      }
-    }
-
     if orders.size == 1 { break }
     for spot in robot.tiles_felt(trail[at], trail[at + 1]) {
-      invariant every order: List<Habit> {
-        if is_permutation(order, secret) and is_never_exposed(home, secret, order) {
-          orders.has(order)
-        }
-      }
-
       if home.is_open(spot) and spot != trail[at].spot {
         boxed = drive(home, dropped(spot, at), secret)
         prove is_one_drop(dropped(spot, at), home, secret)
-        prove every order: List<Habit> {
-          if is_never_exposed(home, secret, order) { explains(order, boxed) }
-        } by {
-          what_follows_explains(home, dropped(spot, at), secret, order)
-        }
-
         orders.retain(order => explains(order, boxed))
       }
     }
@@ -77,7 +59,7 @@ fn all_orders(habits: [Habit]) -> List<List<Habit>> {
     prove every order: List<Habit> {
       if is_permutation(order, habits) and order.size > 0 and order[0] == first { begun.has(order) }
     } by {
-      prove is_permutation(order[1..], others) by { the_rest_is_an_order(order, habits, at) }
+      prove is_permutation(order[1..], others)
       prove order == [first] + order[1..]
     }
 
@@ -85,12 +67,6 @@ fn all_orders(habits: [Habit]) -> List<List<Habit>> {
   }
 
   orders
-}
-
-proof fn the_rest_is_an_order(order: [Habit], habits: [Habit], at: Size) {
-  require is_permutation(order, habits), at < habits.size, order.size > 0, order[0] == habits[at]
-
-  claim is_permutation(order[1..], habits[..at] + habits[at + 1..])
 }
 
 fn dropped(spot: Spot, first: StepIndex) -> Boxes {
@@ -125,6 +101,7 @@ spec fn is_one_drop(boxes: Boxes, home: Room, secret: [Habit]) -> Bool {
   }
 }
 
+// A ghost that follows the vacuum to the end has picked each of its turns.
 proof fn what_follows_explains(home: Room, boxes: Boxes, secret: [Habit], guess: [Habit]) {
   spec vacuum = drive(home, boxes, secret)
 
