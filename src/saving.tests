@@ -492,3 +492,26 @@ test "a change is kept though it comes while a save is waiting for a slow disk" 
     expect scenarios.read_file(usual_place) == "my notes"
   })
 }
+
+fn start_in_narrow_window() -> HostProcess {
+  app = start_command("", has_terminal: true)
+  app.resize(60, 24)
+  press(app, "", "needs a window of 80 by 24")
+  app
+}
+
+test "a new casebook opens on the help until I've closed it, though I began in a narrow window"
+    with scenarios {
+  on_a_machine(() => {
+    quit(start_in_narrow_window())
+    for keys in ["q", "\rq"] {
+      app = start_command("", has_terminal: true)
+      press(app, "", "How to play")
+      app.type_text(keys)
+      expect app.wait_for_exit(1s) == 0
+    }
+
+    again = come_back()
+    expect screen_of(again).contains("Case 1:") and not again.terminal_output().contains("How")
+  })
+}
