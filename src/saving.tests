@@ -515,3 +515,49 @@ test "a new casebook opens on the help until I've closed it, though I began in a
     expect screen_of(again).contains("Case 1:") and not again.terminal_output().contains("How")
   })
 }
+
+type Stop = quit | interrupt | terminate | kill | power_cut
+
+table Typed  | keys: Str | closes_help: Bool {
+  nothing    | ""        | false
+  other_keys | "gyhtz"   | false
+  enter      | "\r"      | true
+  space      | " "       | true
+  esc        | "\x1b"    | true
+  reopened   | "??"      | true
+}
+
+data Visit { is_narrow: Bool, typed: Typed, stop: Stop }
+
+test "each start shows the help just if I've never closed it, however I left" (visits: [Visit; 4])
+    with scenarios {
+  set_time_limit(120s)
+  on_a_machine(() => {
+    var has_closed_help = false
+    for visit in visits {
+      app = if visit.is_narrow {
+        start_in_narrow_window()
+      } else {
+        start_command("", has_terminal: true)
+      }
+
+      if not visit.is_narrow {
+        press(app, "", "Case 1:")
+        expect screen_of(app).contains("How to play") == not has_closed_help
+        has_closed_help = has_closed_help or visit.typed.closes_help
+      }
+
+      app.type_text(visit.typed.keys)
+      scenarios.wait(1s)
+      match visit.stop {
+        :quit => app.type_text("q")
+        :interrupt => app.type_text("\x03")
+        :terminate => app.signal(:term)
+        :kill => app.signal(:kill)
+        :power_cut => scenarios.power_loss()
+      }
+
+      scenarios.wait(1s)
+    }
+  })
+}
