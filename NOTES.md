@@ -40,5 +40,6 @@
 - A case is in the casebook from the moment that it's closed.
 - A game that's killed may forget the step that I was on and how far I'd watched, but nothing else. If I leave while a failed test's result is shown, I come back to it.
 - A folder or a pipe that's put in the casebook's place during play counts as a change to it, and so does an earlier save of the same game.
+- Help that I open with ? isn't open when I come back. If I come back to the help of a new casebook, the vacuum is paused when I close it.
 - An empty file isn't a casebook. The folder of a casebook that `--casebook` names has to exist.
 - `--case` without `--seed` is practice with a drawn seed, which the way back shows.

@@ -44,7 +44,7 @@ The cases get harder up to the seventh, and go on for as long as you like. Each 
 A move is anything that changes the case, and looking around isn't one. z puts you back just before it, paused, with the room, step, habits, boxes and tape that you had. It's free, it works wherever h does, and it goes as far back as the start of the case or of this sitting. There's no redo. **A test or a hint still counts** after z has gone back past it: you keep the hint or the room where the test failed, and you don't get the star back.
 
 ## Your casebook
-The game is saved as you play, and you come back to where you left it. A test counts as soon as you press t.
+The game is saved as you play, and you come back to where you left it. A test counts as soon as you press t. A new casebook opens on the help page at every start, until you've closed that page once.
 
 The casebook is `~/.local/share/vacuum/casebook`, or `vacuum/casebook` under `$XDG_DATA_HOME` or else `%LOCALAPPDATA%` if one of those is set. `--casebook FILE` names another, and quitting says which was used. **To start afresh,** quit, and then delete or move that file, or name a new one. The empty `.lock` file beside it keeps a second game out, and can be left there.
 
@@ -89,5 +89,6 @@ A test, a hint and giving up each check that the case is open. A casebook is che
 - That z works wherever h does, that its messages stay until the next key, and that it leaves no room under Tab twice.
 - That the help page's words match the rulebook, and that the tape shows enough to work out every turn.
 - Saving: that a casebook reads back as it was written, that each change is saved before it's shown, and that nothing is lost to a signal, a kill, a power cut or a failed save (src/saving.tests). Also that a bad or busy casebook is refused, and that the game stops and says so if something else has changed its casebook.
+- That a new casebook opens on the help until you've closed it, and that one from an older version of the game still opens, without the help.
 - That the offer of a hint doesn't give it away, and that none is offered once all have been named.
 - That `--seed` and `--case` repeat a game and leave the casebook alone, that the command for coming back is accepted, and that the terminal is put back.

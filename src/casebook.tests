@@ -82,7 +82,11 @@ const old_casebook: [u8] = embed "before_undo.casebook"
 
 test "an old casebook opens with all of its work, and is written back as it was" {
   var you = Player.of(Game.come_back_to(decode(old_casebook)))
-  expect encode(you.state.progress()) == copy old_casebook
+  written = encode(you.state.progress())
+  expect written == encode(decode(old_casebook))
+
+  // Only the checksum and the list of fields differ, as there's now one for the help.
+  expect written[heading.size + 22..] == old_casebook[heading.size + 19..]
   expect you.screen().contains("Case 2:") and you.screen().contains("╭ Test 1") and you.stars() == 1
   expect you.state.guess.habits == [player.rug_reverse, bump_left]
   you.press("\t")

@@ -38,6 +38,8 @@ pub type Game {
   pub readonly shelved: List<Frozen<Study>> = [],
   pub readonly guess: Guess = Guess.new(),
   pub mode: Mode = :watching,
+  // The player hasn't yet closed the help that the game began on.
+  pub readonly is_help_unread: Bool = false,
   pub notice: Notice? = none,
   pub readonly is_playing: Bool = true,
   // How things stood before each move in this case and this sitting, oldest first. The whole game
@@ -75,6 +77,16 @@ pub fn Game.new(seed: u32, number: CaseNumber, is_practice: Bool) -> Game {
   Game { seed, is_practice, puzzle: dealt, study: Study.new("Home", dealt.home) }
 }
 
+pub fn Game.begin_on_help(edit self) {
+  @is_help_unread = true
+  @mode = :reading_help
+}
+
+pub fn Game.close_help(edit self) {
+  @is_help_unread = false
+  @back_to_case()
+}
+
 // All that a casebook holds. It has the rooms themselves, and the generator that deals the next
 // ones, so the tests go on as if the player had never left.
 pub type Progress {
@@ -85,6 +97,8 @@ pub type Progress {
   shelved: List<Study>,
   guess: Guess,
   is_at_failed_test: Bool,
+  // A casebook from before this was kept doesn't open on the help.
+  is_help_unread: Bool = false,
 }
   claim @puzzle.has_fair_box(@study) and every other in @shelved { @puzzle.has_fair_box(other) }
 
@@ -92,7 +106,7 @@ pub Progress is Bytes { is_saved = true }
 
 // A test that's being acted out is kept as its result. A menu, an aim or a question isn't kept.
 pub fn Game.progress(self) -> Progress {
-  claim @has_work_of(result)
+  claim @has_work_of(result) and result.is_help_unread == @is_help_unread
   claim match @mode {
     :testing(trial, _) => match trial.verdict {
       :passed => not result.is_at_failed_test
@@ -113,6 +127,7 @@ pub fn Game.progress(self) -> Progress {
     shelved: settled.shelved.map(other => copy other.value),
     guess: settled.guess,
     is_at_failed_test: settled.mode is :test_failed,
+    is_help_unread: @is_help_unread,
   }
 }
 
@@ -137,7 +152,10 @@ fn Progress.unwatched(self) -> Progress { Progress { ..self, study: @study.unwat
 pub fn Game.come_back_to(take kept: Progress) -> Game {
   claim result.has_work_of(kept) and result.study == kept.study and not result.is_playing
   claim result.stars_on_screen() == kept.puzzle.stars() and result.history.is_empty()
-  claim if kept.is_at_failed_test {
+  claim result.is_help_unread == kept.is_help_unread
+  claim if kept.is_help_unread {
+    result.mode is :reading_help
+  } else if kept.is_at_failed_test {
     result.mode is :test_failed
   } else if kept.puzzle.status is :open {
     result.mode is :watching
@@ -157,6 +175,7 @@ pub fn Game.come_back_to(take kept: Progress) -> Game {
   }
 
   if kept.is_at_failed_test { state.mode = :test_failed } else { state.back_to_case() }
+  if kept.is_help_unread { state.begin_on_help() }
   state
 }
 

@@ -22,7 +22,7 @@ pub fn handle(edit state: Game) {
   match copy state.mode {
     :reading_help => {
       for key in keys_that_close_help {
-        if ui.is_pressed(key) { state.mode = :watching }
+        if ui.is_pressed(key) { state.close_help() }
       }
     }
     :watching => {

@@ -68,7 +68,7 @@ fn run_on_screen(edit sitting: Sitting) -> u8 {
 
 fn first_game(seed: u32, number: CaseNumber, is_practice: Bool) -> Game {
   var state = Game.new(seed, number, is_practice)
-  state.mode = :reading_help
+  state.begin_on_help()
   state
 }
 

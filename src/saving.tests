@@ -561,3 +561,16 @@ test "each start shows the help just if I've never closed it, however I left" (v
     }
   })
 }
+
+const old_casebook: [u8] = embed "before_undo.casebook"
+
+test "a casebook from an older game opens without the help, and is saved over" with scenarios {
+  on_a_machine(() => {
+    write_file(usual_place, old_casebook)
+    app = come_back()
+    expect screen_of(app).contains("Case 2:") and not app.terminal_output().contains("How")
+    press(app, "gyn", "Case 3:")
+    quit(app)
+    expect screen_of(come_back()).contains("Case 3:")
+  })
+}
