@@ -574,3 +574,22 @@ test "a casebook from an older game opens without the help, and is saved over" w
     expect screen_of(come_back()).contains("Case 3:")
   })
 }
+
+test "a relative XDG_DATA_HOME counts as not set" with scenarios {
+  settings: List<Str> = ["XDG_DATA_HOME=data", "HOME=/home/me"]
+  scenarios.run(main.main, autostart: false, settings: settings, () => {
+    app = begin()
+    press(app, "gyn", "Case 2:")
+    quit(app)
+    expect app.terminal_output().trim().ends_with("Your casebook is saved in {usual_place}")
+    expect scenarios.main_host().run_function(() => not io.exists("data"))
+    expect screen_of(come_back()).contains("Case 2:")
+  })
+}
+
+test "if HOME is relative too, there's no place for a casebook" with scenarios {
+  scenarios.run(main.main, autostart: false, settings: ["XDG_DATA_HOME=data", "HOME=me"], () => {
+    expect_refusal("", "there's no place for a casebook")
+    expect scenarios.main_host().run_function(() => io.list_names(".").is_empty())
+  })
+}
