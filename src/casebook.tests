@@ -1,4 +1,7 @@
+import system { Disks, FakeDisk, FakeEnv }
 import ./player { Player, bump_left, bump_right, down, hints_listed, left, right, up }
+
+with Env = FakeEnv.new(), Fs, Disk, Disks, FileInfo, FileControl = FakeDisk.new()
 
 test "I come back paused, to the same step, habit, box, tape and mark" {
   var you = Player.with_casebook(11)
@@ -91,4 +94,29 @@ test "an old casebook opens with all of its work, and is written back as it was"
   expect you.state.guess.habits == [player.rug_reverse, bump_left]
   you.press("\t")
   expect you.screen().contains("╭ Home") and you.screen().contains("BOX")
+}
+
+// Sets a variable to one kind of value, and returns that if it's a full path.
+fn set_place(name: Str) -> Text? {
+  kind = each(0..7)
+  if kind == 0 { return none }
+  Env.vars[name] = ["/{name}", "", "data", ".", "../up", "~/data"][kind - 1]
+  if kind == 1 { "/{name}" } else { none }
+}
+
+test "the usual casebook is under the first variable that's a full path, from any folder" {
+  (xdg, windows, home) = (set_place("XDG_DATA_HOME"), set_place("LOCALAPPDATA"), set_place("HOME"))
+  wanted = xdg else windows else home.map(full => "{full}/.local/share")
+  io.make_folders("/start/one")
+  io.make_folders("/start/other")
+  for start in ["/start/one", "/start/other"] {
+    _ = Disks.enters(start)
+    if wanted is some(folder) {
+      expect usual_path().display() == "{folder}/vacuum/casebook"
+    } else {
+      expect usual_path() fails settings.Invalid { .. }
+    }
+  }
+
+  expect io.walk("/start", _ => true).size == 2
 }
