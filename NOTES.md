@@ -17,6 +17,7 @@
 11. **Moves are taken back one at a time, newest first,** however much I've looked around in between.
 12. **The game doesn't write over anything that it hasn't itself read or saved,** and the casebooks that I already have still open.
 13. **With the vacuum's own habits, I never fail a test over an order** that neither watching nor one drop of the box at home could have shown me.
+14. **The usual casebook is the same one, whichever folder I start from.**
 
 ## Other rules
 - A run is 120 steps long, both when it's watched and in a test. All lamps are dark at its first step.

@@ -46,7 +46,7 @@ A move is anything that changes the case, and looking around isn't one. z puts y
 ## Your casebook
 The game is saved as you play, and you come back to where you left it. A test counts as soon as you press t. A new casebook opens on the help page at every start, until you've closed that page once.
 
-The casebook is `~/.local/share/vacuum/casebook`, or `vacuum/casebook` under `$XDG_DATA_HOME` or else `%LOCALAPPDATA%` if one of those is set. `--casebook FILE` names another, and quitting says which was used. **To start afresh,** quit, and then delete or move that file, or name a new one. The empty `.lock` file beside it keeps a second game out, and can be left there.
+The casebook is `~/.local/share/vacuum/casebook`, or `vacuum/casebook` under `$XDG_DATA_HOME` or else `%LOCALAPPDATA%` if one of those is set. A value that isn't a full path counts as not set, and that goes for `$HOME` too. If none of the three is left, the game exits with code 1. `--casebook FILE` names another, by any path, and quitting says which was used. **To start afresh,** quit, and then delete or move that file, or name a new one. The empty `.lock` file beside it keeps a second game out, and can be left there.
 
 A casebook that's damaged or open in another game is refused with exit code 1, and so is any other file. If a save fails, the game stops the same way, before it shows what it couldn't record.
 
@@ -89,6 +89,7 @@ A test, a hint and giving up each check that the case is open. A casebook is che
 - That z works wherever h does, that its messages stay until the next key, and that it leaves no room under Tab twice.
 - That the help page's words match the rulebook, and that the tape shows enough to work out every turn.
 - Saving: that a casebook reads back as it was written, that each change is saved before it's shown, and that nothing is lost to a signal, a kill, a power cut or a failed save (src/saving.tests). Also that a bad or busy casebook is refused, and that the game stops and says so if something else has changed its casebook.
+- That the usual casebook is the same one from any folder.
 - That a new casebook opens on the help until you've closed it, and that one from an older version of the game still opens, without the help.
 - That the offer of a hint doesn't give it away, and that none is offered once all have been named.
 - That `--seed` and `--case` repeat a game and leave the casebook alone, that the command for coming back is accepted, and that the terminal is put back.

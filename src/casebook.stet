@@ -25,12 +25,17 @@ pub type Casebook {
 }
 
 pub fn usual_path() -> Path {
-  folder = settings.path("XDG_DATA_HOME/vacuum")
-    else settings.path("LOCALAPPDATA/vacuum")
-    else settings.path("HOME/.local/share/vacuum")
-    else fail settings.invalid("HOME", "it isn't set")
+  folder = if_full(settings.path("XDG_DATA_HOME/vacuum"))
+    else if_full(settings.path("LOCALAPPDATA/vacuum"))
+    else if_full(settings.path("HOME/.local/share/vacuum"))
+    else fail settings.invalid("HOME", "it isn't set to a full path")
   io.make_folders(folder)
   "{folder}/casebook"
+}
+
+// A relative path would give each folder its own casebook. On Windows, C:\a is /C/a here.
+fn if_full(path: Path?) -> Path? {
+  if path is some(given) and given.display().starts_with("/") { given } else { none }
 }
 
 // Other games are kept out until the lock is dropped.
