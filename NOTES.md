@@ -1,7 +1,7 @@
 # Notes
 
 ## Open questions
-- **Should z pass over a test or a hint?** The ticket for z calls anything that changes the case a move, but rule 8 says that neither is ever undone, and rule 8 wins. For now each takes one press of z, which goes back to just before it and says that it still counts. Passing over it would save a press, but a z that was meant for the test would then take a habit, and there's no redo.
+None.
 
 ## What must always hold
 1. **The vacuum has no other secrets.** Each turn follows from its habits, the lamps that I can see and a small memory of them. It never moves at random.
@@ -13,7 +13,7 @@
 7. **An experiment doesn't rewrite the past.** A box changes only what happens after I drop it.
 8. **Leaving never changes my score.** However the game is stopped, I keep my stars, and no test, hint or giving up is ever undone, even by z.
 9. **Every hint is true** of the vacuum's secret.
-10. **A slip never costs me a habit or a box move.** z brings back exactly the ones that I had, in their order.
+10. **z takes back a slip with a habit or the box.** It brings back exactly the habits and box moves that I had, in their order. That has two limits: there's no redo, so a z too many is final, and z doesn't reach back past the moment that I started the game.
 11. **Moves are taken back one at a time, newest first,** however much I've looked around in between.
 12. **The game doesn't write over anything that it hasn't itself read or saved,** and the casebooks that I already have still open.
 13. **With the vacuum's own habits, I never fail a test over an order** that neither watching nor one drop of the box at home could have shown me.
@@ -27,13 +27,14 @@
 - The ghost appears with its first habit, and there's no test without one. It has its own lamps and crumbs, meets the same box, and passes through the vacuum. Once the two have parted, the box may be dropped on the ghost, which can drive out of it. Until it does, the tile shows both, as in `B▷X`.
 - Playing pauses at the first disagreement. Nothing is marked beyond the steps that have been watched.
 - Each room has one box. Moving or removing it holds from the current step to the end, replaces any later moves, and wipes the tape after that step. Test rooms have no box.
-- Test rooms are dealt without looking at the guess, so a guess that differs from the secret only in ways that they don't bring out still wins. A ghost needn't match at home: the test rooms alone decide.
+- Test rooms are dealt without looking at the guess, so a guess that differs from the secret only in ways that they don't bring out still wins. The test rooms alone decide, so a ghost that's marked wrong at home wins if it matches them.
 - For rule 13, a drop is on any free tile at any step, and the box then stays there to the end of the run. What a box could show in the room of a failed test doesn't count.
 - A room is dealt only if the vacuum keeps getting around in it, when there's no box: it visits at least 32 tiles, at least 8 in each sixth of the run, and never spends more than 4 steps in a row on one.
 - Case numbers go up to 4294967295, and the case after that is case 7 again.
 - In a window smaller than 80 by 24, the game waits.
 - The stars on the screen don't change until a test has been acted out, and the casebook can't be opened before then.
 - Tab, h, c and z also work while a failed test's result is shown, and put that message away, unless z has nothing to take back.
+- A test or a hint takes one press of z, which goes back to just before it and says that it still counts.
 - z puts every room back as it was, and not just the one on the screen. A room where a test has failed since then stays mine, and comes last under Tab.
 - Dropping the box where it already is counts as a move only if that wipes some tape or a later box move. Raising a habit above its twin isn't a move.
 - What z has to say takes the place of the level's clue until my next key, whether or not that key does anything.

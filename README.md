@@ -25,7 +25,7 @@ It needs a terminal of at least 80 by 24.
 
 The cases get harder up to the seventh, and go on for as long as you like. Each is worth three stars. A failed test or a hint costs one, but a solved case earns at least one. Giving up earns none, and boxes are free.
 
-**You never lose a star over an order that your home can't show.** If the vacuum's own habits in another order match its whole run at home, both with no box and after every possible single drop of it, that order passes every test. An order that one drop would expose may fail, and so may any other guess that fits the home. The test rooms alone decide.
+**You never lose a star over an order that your home can't show.** If the vacuum's own habits in another order match its whole run at home, both with no box and after every possible single drop of it, that order passes every test. An order that one drop would expose may fail, and so may any other guess that fits the home. The test rooms alone decide, so a ghost that's marked wrong at home still wins if it matches them.
 
 | Key | What it does |
 |-|-|
@@ -41,7 +41,7 @@ The cases get harder up to the seventh, and go on for as long as you like. Each 
 | c | List your closed cases and their stars |
 | g, ?, q | Give up, help, quit |
 
-A move is anything that changes the case, and looking around isn't one. z puts you back just before it, paused, with the room, step, habits, boxes and tape that you had. It's free, it works wherever h does, and it goes as far back as the start of the case or of this sitting. There's no redo. **A test or a hint still counts** after z has gone back past it: you keep the hint or the room where the test failed, and you don't get the star back.
+A move is anything that changes the case, and looking around isn't one. z puts you back just before it, paused, with the room, step, habits, boxes and tape that you had. It's free, it works wherever h does, and it goes as far back as the start of the case or of this sitting. There's no redo. **A test or a hint takes one press of z, and still counts:** you keep the hint or the room where the test failed, and you don't get the star back.
 
 ## Your casebook
 The game is saved as you play, and you come back to where you left it. A test counts as soon as you press t. A new casebook opens on the help page at every start, until you've closed that page once.
