@@ -575,6 +575,13 @@ test "a casebook from an older game opens without the help, and is saved over" w
   })
 }
 
+// The machine comes with an empty folder called data.
+fn is_working_folder_untouched() -> Bool {
+  scenarios.main_host().run_function(() => {
+    io.list_names(".") == ["data"] and io.list_names("data").is_empty()
+  })
+}
+
 test "a relative XDG_DATA_HOME counts as not set" with scenarios {
   settings: List<Str> = ["XDG_DATA_HOME=data", "HOME=/home/me"]
   scenarios.run(main.main, autostart: false, settings: settings, () => {
@@ -582,7 +589,7 @@ test "a relative XDG_DATA_HOME counts as not set" with scenarios {
     press(app, "gyn", "Case 2:")
     quit(app)
     expect app.terminal_output().trim().ends_with("Your casebook is saved in {usual_place}")
-    expect scenarios.main_host().run_function(() => not io.exists("data"))
+    expect is_working_folder_untouched()
     expect screen_of(come_back()).contains("Case 2:")
   })
 }
@@ -590,6 +597,6 @@ test "a relative XDG_DATA_HOME counts as not set" with scenarios {
 test "if HOME is relative too, there's no place for a casebook" with scenarios {
   scenarios.run(main.main, autostart: false, settings: ["XDG_DATA_HOME=data", "HOME=me"], () => {
     expect_refusal("", "there's no place for a casebook")
-    expect scenarios.main_host().run_function(() => io.list_names(".").is_empty())
+    expect is_working_folder_untouched()
   })
 }
