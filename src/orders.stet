@@ -12,17 +12,16 @@ pub fn unexposed(home: Room, secret: [Habit]) -> List<List<Habit>> {
 
   trail = drive(home, no_boxes, secret)
   var orders = all_orders(secret).filter(order => explains(order, trail))
-
-  // A box changes nothing until the vacuum first feels it, so it's enough to try the drops that
-  // it feels at once.
   prove every order: List<Habit> {
     if is_never_exposed(home, secret, order) { explains(order, trail) }
   } by {
     what_follows_explains(home, no_boxes, secret, order)
   }
 
+  // A box changes nothing until the vacuum first feels it, so it's enough to try the drops that
+  // it feels at once.
   for at in 0..last_step {
-    if orders.size == 1 { break }
+    if orders.size == 1 { break }  // Only the secret's own is left.
     for spot in robot.tiles_felt(trail[at], trail[at + 1]) {
       if home.is_open(spot) and spot != trail[at].spot {
         boxed = drive(home, dropped(spot, at), secret)
