@@ -72,10 +72,10 @@ The help page's rules are written out again in src/rulebook.stet, which calls no
 - Taking a move back restores exactly what was remembered for the newest one, paused, and leaves the earlier ones to be taken back next. It changes no star, test or hint, and loses no room. With no move to take back, it changes nothing but the message.
 - What the game sets out to save has the whole case, your closed cases, your habits and your other rooms. Outside a test it has the room that you're in too, and during a test that fails it has the room and step where that happens. Coming back restores all of that, paused. That it gets to the file and back is only tested.
 - Opening a casebook only reads it and takes its lock.
-- The game writes nothing but its casebook, that file's folder and its lock. A save asks Stet's library to write only where there's no file, or over the very bytes that this game last read or saved. That the library then leaves any other file alone is only tested.
+- Apart from making folders and taking a lock, the game changes files only by saving. A save asks Stet's library to write the casebook only if it's missing, or holds the bytes that the game has on record, and opening and saving each record just what they read or wrote. That any other file is then left alone is only tested.
 
 ## What's checked as it runs
-Each room is drawn again until it passes a check. It's proved that a room that passes isn't among those that the case has dealt, which a casebook keeps and practice forgets when you quit, and that at three steps or more the vacuum would turn another way without any one of its habits. So a ghost that has the secret less one habit fails in every room. A test room is also drawn again if it would fail an order that the home can't show, which is how that rule is kept. That dealing ever finds a secret and such rooms is only tested.
+Each room is drawn again until it passes a check. It's proved that a room that passes isn't among those that the case has dealt, which a casebook keeps and practice forgets when you quit, and that at three steps or more the vacuum would turn another way without any one of its habits. So a ghost that has the secret less one habit fails in every room. The rule about orders is checked on every test room in the same way: one that would fail such an order is drawn again. That dealing ever finds a secret and such rooms is only tested.
 
 A test, a hint and giving up each check that the case is open. A casebook is checked as it's read: its checksum, and that its rooms, boxes and hints fit its secret.
 

@@ -75,8 +75,8 @@ fn load(path: Path) -> Casebook {
 // A signal doesn't cut this short.
 pub fn Casebook.save(edit self, state: Game) {
   // It writes only where there's no file, or over what this game last read or saved.
-  claim before Snapshot.replace_if_unchanged(expected, _, _, _) {
-    expected.bytes is none or expected.bytes == old @known.bytes
+  claim before Snapshot.replace_if_unchanged(expected, target, _, _) {
+    target == old @path and (expected.bytes is none or expected.bytes == old @known.bytes)
   }
 
   claim if succeeds {
