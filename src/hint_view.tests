@@ -33,6 +33,22 @@ test "hints name the pairings that the player lacks, until they've named them al
   expect you.state.puzzle.tests_taken == 1 and you.state.puzzle.hints.size == 4
 }
 
+test "once the only habit has been named, the only key that's listed goes back to work" {
+  var you = Player.paused()
+  you.press("h")
+  expect you.screen().contains("You haven't taken any in this case.")
+  you.press("y")
+  expect you.screen().contains("One of its habits begins \"every bump\".")
+  expect you.screen().contains("Its turn is yours to work out.")
+
+  you.press("h")
+  before = you.screen()
+  expect before.contains("there are no more")
+  expect before.lines()[22..].join("").trim() == "esc back to work"
+  you.press("y")
+  expect you.screen() == before and you.stars() == 2
+}
+
 test "the offer is the same whether or not there's anything new to tell" {
   var stuck = Player.new(11, 4), nearly = Player.new(11, 4)
   for one in wallflower { nearly.add_habit(one) }

@@ -10,6 +10,8 @@ pub const down = "\x1b[B"
 pub const escape = "\x1b"
 pub const right = "\x1b[C"
 pub const left = "\x1b[D"
+pub const home_key = "\x1b[H"
+pub const end_key = "\x1b[F"
 
 pub const bump_left = Habit { timing: :each_time, lamp: :bump, turn: :left }
 pub const bump_right = Habit { ..bump_left, turn: :right }
@@ -27,6 +29,12 @@ pub data Player { state: Game, session: ui.Session }
 // With seed 1, the first case's secret is to turn left at every bump.
 pub fn Player.new(seed: u32 = 1, number: Int = 1, size: (Int, Int) = (80, 24)) -> Player {
   Player.of(Game.new(seed, number, is_practice: true), size)
+}
+
+pub fn Player.paused(seed: u32 = 1, number: Int = 1) -> Player {
+  var player = Player.new(seed, number)
+  player.press("s")
+  player
 }
 
 pub fn Player.with_casebook(seed: u32) -> Player {
@@ -52,6 +60,11 @@ pub fn Player.screen(edit self) -> Text {
 
 pub fn Player.press(edit self, keys: Str) {
   @session.send_keys(keys, uses_alt: false)
+  _ = @screen()
+}
+
+pub fn Player.resize(edit self, size: (Int, Int)) {
+  @session.resize(size)
   _ = @screen()
 }
 

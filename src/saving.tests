@@ -127,6 +127,25 @@ test "practice is marked, and neither reads nor writes a casebook" with scenario
   })
 }
 
+test "Ctrl-C in practice gives the seed that was drawn, and that leads back to the same screen"
+    with scenarios {
+  on_a_machine(() => {
+    app = begin("--case 3")
+    press(app, "s", "step 1 of 120, paused")
+    before = screen_of(app)
+    app.type_text("\x03")
+    expect app.wait_for_exit(1s) == 130
+
+    printed = app.terminal_output()
+    arguments = (printed.cut_text("To come back to this case: vacuum ").1 else "").trim()
+    expect arguments.words().list() is ["--seed", seed, "--case", "3"] and seed.to_u64() is not none
+    again = start_command(arguments, has_terminal: true)
+    press(again, "", "How to play")
+    press(again, "\rs", "step 1 of 120, paused")
+    expect screen_of(again) == before
+  })
+}
+
 fn expect_refusal(arguments: Str, message: Str) {
   files = all_files()
   app = start_command(arguments, has_terminal: true)
@@ -513,6 +532,27 @@ test "a new casebook opens on the help until I've closed it, though I began in a
 
     again = come_back()
     expect screen_of(again).contains("Case 1:") and not again.terminal_output().contains("How")
+  })
+}
+
+test "the vacuum sets off as the help closes, but only at a new casebook's very first start"
+    with scenarios {
+  is_first_start = each(true, false)
+  on_a_machine(() => {
+    if not is_first_start {
+      earlier = start_command("", has_terminal: true)
+      press(earlier, "", "How to play")
+      earlier.type_text("\x03")
+      expect earlier.wait_for_exit(1s) == 130
+      expect earlier.terminal_output().trim().ends_with("Your casebook is saved in {usual_place}")
+    }
+
+    app = start_command("", has_terminal: true)
+    press(app, "", "How to play")
+    press(app, "\r", "step 1 of 120")
+    scenarios.wait(1s)
+    expect screen_of(app)
+      .contains(if is_first_start { "step 4 of 120 " } else { "step 1 of 120, paused" })
   })
 }
 

@@ -51,6 +51,23 @@ test "a small window says so, and the game waits" {
   expect you.session.has_quit()
 }
 
+test "a window that shrinks takes no keys, and one that grows has the same screen in its middle" {
+  var you = Player.paused()
+  you.press("{right.repeat(8)}\r{down}")
+  before = you.screen()
+  expect before.contains("»every 2nd")
+
+  you.resize((80, 23))
+  you.press("\rgy")
+  expect you.screen().contains("needs a window of 80 by 24")
+  you.resize((80, 24))
+  expect you.screen() == before
+
+  you.resize((100, 30))
+  moved = before.lines().map(line => if line == "" { "" } else { "{" ".repeat(10)}{line}" })
+  expect you.screen().trim_end() == "\n\n\n{moved.join("\n")}".trim_end()
+}
+
 test "a screen of any size can be drawn" (width: u8, height: u8) {
   var you = Player.new(size: (Int(width), Int(height)))
   expect you.screen().contains("Lamps") == (width >= 80 and height >= 24)
