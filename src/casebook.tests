@@ -96,6 +96,19 @@ test "an old casebook opens with all of its work, and is written back as it was"
   expect you.screen().contains("╭ Home") and you.screen().contains("BOX")
 }
 
+// The game wrote this in today's layout, with a hint, a box at home and three failed tests.
+const recent_casebook: [u8] = embed "failed_test.casebook"
+
+test "a casebook in today's layout opens with all of its rooms, and is written back byte for byte" {
+  var you = Player.of(Game.come_back_to(decode(recent_casebook)))
+  expect encode(you.state.progress()) == recent_casebook
+  expect you.screen().contains("╭ Test 3") and you.screen().contains("Not yet!")
+  for name in ["Home", "Test 1", "Test 2", "Test 3"] {
+    you.press("\t")
+    expect you.screen().contains("╭ {name}") and you.screen().contains("BOX") == (name == "Home")
+  }
+}
+
 // Sets a variable to one kind of value, and returns that if it's a full path.
 fn set_place(name: Str) -> Text? {
   kind = each(0..7)

@@ -159,14 +159,14 @@ test "a casebook that's cut in half is refused, and so is any other file" with s
     quit(begin())
     whole = read_file_bytes(usual_place) else panic("it was saved")
     write_file(usual_place, whole[..whole.size / 2])
-    expect_refusal("", "this casebook is damaged")
+    expect_refusal("", "vacuum: {usual_place}: this casebook is damaged")
     for text in ["hello", "hello\n".repeat(50), ""] {
       write_file("other", text)
-      expect_refusal("--casebook other", "this isn't a casebook")
+      expect_refusal("--casebook other", "vacuum: other: this isn't a casebook")
     }
 
-    expect_refusal("--casebook /home/me", "can't open the casebook")
-    expect_refusal("--casebook nowhere/book", "can't open the casebook")
+    expect_refusal("--casebook /home/me", "vacuum: can't open the casebook: ")
+    expect_refusal("--casebook nowhere/book", "vacuum: can't open the casebook: ")
   })
 }
 
@@ -358,7 +358,8 @@ test "if saving fails, the game stops before it shows what it couldn't record" w
     }
 
     expect not drawn.contains(sign) and not drawn.contains("☆")
-    expect printed.contains("can't save the casebook") and not printed.contains("is saved")
+    expect printed.contains("vacuum: can't save the casebook: ")
+      and not printed.contains("is saved")
     expect read_file_bytes(usual_place) == before
     scenarios.set_disk_fault(:ok)
     expect stars_on(screen_of(come_back())) == 3
@@ -397,6 +398,7 @@ test "a backup that's restored during play isn't written over" with scenarios {
     if is_renamed { rename("backup", "book") }
     app.type_text("q")
     expect_stop_for_change(app)
+    expect app.terminal_output().contains("vacuum: can't save book: something else changed")
     expect read_file_bytes("book") == backup
     expect screen_of(come_back("--casebook book")).contains("Case 41:")
   })
@@ -636,7 +638,7 @@ test "a relative XDG_DATA_HOME counts as not set" with scenarios {
 
 test "if HOME is relative too, there's no place for a casebook" with scenarios {
   scenarios.run(main.main, autostart: false, settings: ["XDG_DATA_HOME=data", "HOME=me"], () => {
-    expect_refusal("", "there's no place for a casebook")
+    expect_refusal("", "vacuum: there's no place for a casebook: HOME: it isn't set to a full path")
     expect is_working_folder_untouched()
   })
 }
