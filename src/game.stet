@@ -10,6 +10,8 @@ import ./rulebook
 import ./stars { Stars }
 import ./study { Study }
 
+part game/progress, game/undo
+
 pub type Mode =
   | reading_help
   | watching
@@ -22,9 +24,6 @@ pub type Mode =
   | giving_up
   | case_closed
   | reading_casebook
-
-// What z has to say. It's shown until the next key.
-pub type Notice = nothing_to_take_back | test_still_counts | hint_still_counts
 
 pub type Game {
   pub readonly seed: u32,
@@ -44,7 +43,7 @@ pub type Game {
   pub readonly is_playing: Bool = true,
   // How things stood before each move in this case and this sitting, oldest first. The whole game
   // is copied for every key, so these are frozen too.
-  pub readonly history: List<Frozen<Snapshot>> = [],
+  pub readonly history: List<Frozen<UndoPoint>> = [],
 }
   // This holds however often the player rewinds, moves the box or changes rooms.
   claim @puzzle.is_box_fair(@study) and every other in @shelved { @puzzle.is_box_fair(other.value) }
@@ -64,14 +63,6 @@ pub type Game {
     @history == old @history and @guess.habits == old @guess.habits
   }
 
-// All that z brings back. The puzzle isn't here, since no test or hint is ever undone, and `notice`
-// says so if the move was one of those.
-pub data Snapshot { guess: Guess, study: Study, shelved: List<Frozen<Study>>, notice: Notice? }
-
-pub spec fn Snapshot.has_fair_boxes(self, dealt: Puzzle) -> Bool {
-  dealt.is_box_fair(@study) and every other in @shelved { dealt.is_box_fair(other.value) }
-}
-
 pub fn Game.new(seed: u32, number: CaseNumber, is_practice: Bool) -> Game {
   dealt = Puzzle.new(seed, number)
   Game { seed, is_practice, puzzle: dealt, study: Study.new("Home", dealt.home) }
@@ -85,98 +76,6 @@ pub fn Game.begin_on_help(edit self) {
 pub fn Game.close_help(edit self) {
   @is_help_unread = false
   @back_to_case()
-}
-
-// All that a casebook holds. It has the rooms themselves, and the generator that deals the next
-// ones, so the tests go on as if the player had never left.
-pub type Progress {
-  seed: u32,
-  earlier_cases: List<ClosedCase>,
-  puzzle: Puzzle,
-  study: Study,
-  shelved: List<Study>,
-  guess: Guess,
-  is_at_failed_test: Bool,
-  // A casebook from before this was kept doesn't open on the help.
-  is_help_unread: Bool = false,
-}
-  claim @puzzle.has_fair_box(@study) and every other in @shelved { @puzzle.has_fair_box(other) }
-
-pub Progress is Bytes { is_saved = true }
-
-// A test that's being acted out is kept as its result. A menu, an aim or a question isn't kept.
-pub fn Game.progress(self) -> Progress {
-  claim @has_work_of(result) and result.is_help_unread == @is_help_unread
-  claim match @mode {
-    :testing(trial, _) => match trial.verdict {
-      :passed => not result.is_at_failed_test
-      :failed(at, step) => result.is_at_failed_test
-        and result.study.room == trial.rooms[at]
-        and result.study.now == step
-    }
-    else => result.study == @study
-  }
-
-  var settled = copy self
-  if @mode is :testing(trial, _) { settled.finish_test(trial) }
-  Progress {
-    seed: settled.seed,
-    earlier_cases: settled.earlier_cases,
-    puzzle: settled.puzzle,
-    study: settled.study,
-    shelved: settled.shelved.map(other => copy other.value),
-    guess: settled.guess,
-    is_at_failed_test: settled.mode is :test_failed,
-    is_help_unread: @is_help_unread,
-  }
-}
-
-// The case, with its secret, rooms, tests and hints, is the same, and so are the record, the habits
-// and the rooms that aren't on the screen.
-pub spec fn Game.has_work_of(self, kept: Progress) -> Bool {
-  @seed == kept.seed
-    and @puzzle == kept.puzzle
-    and @earlier_cases == kept.earlier_cases
-    and @guess == kept.guess
-    and @shelved.map(other => other.value) == kept.shelved
-}
-
-// Compares all but what a game may forget if it's killed. It goes by their bytes, since `==` can't
-// see into a puzzle's generator.
-pub fn Progress.has_same_work(self, other: Progress) -> Bool {
-  bytes.encode(@unwatched()) == bytes.encode(other.unwatched())
-}
-
-fn Progress.unwatched(self) -> Progress { Progress { ..self, study: @study.unwatched() } }
-
-pub fn Game.come_back_to(take kept: Progress) -> Game {
-  claim result.has_work_of(kept) and result.study == kept.study and not result.is_playing
-  claim result.stars_on_screen() == kept.puzzle.stars() and result.history.is_empty()
-  claim result.is_help_unread == kept.is_help_unread
-  claim if kept.is_help_unread {
-    result.mode is :reading_help
-  } else if kept.is_at_failed_test {
-    result.mode is :test_failed
-  } else if kept.puzzle.status is :open {
-    result.mode is :watching
-  } else {
-    result.mode is :case_closed
-  }
-
-  var state = Game {
-    seed: kept.seed,
-    is_practice: false,
-    earlier_cases: kept.earlier_cases,
-    puzzle: kept.puzzle,
-    study: kept.study,
-    shelved: kept.shelved.map(other => Frozen.of(other)),
-    guess: kept.guess,
-    is_playing: false,
-  }
-
-  if kept.is_at_failed_test { state.mode = :test_failed } else { state.back_to_case() }
-  if kept.is_help_unread { state.begin_on_help() }
-  state
 }
 
 // The two robots in the room that's being studied. There's no ghost until it has a habit, and no
@@ -292,7 +191,7 @@ pub fn Game.keep_habit(edit self, menu: Menu) {
       and (@guess.selected == @guess.habits.size or @guess.habits.size == habit.max_habits)
   }
 
-  before = @snapshot()
+  before = @undo_point()
   @guess.set(menu.draft)
   @guess.select_next()
   @record_if_changed(before)
@@ -302,7 +201,7 @@ pub fn Game.keep_habit(edit self, menu: Menu) {
 pub fn Game.erase_habit(edit self) {
   claim @is_recorded(old self, is_move: @guess.habits != old @guess.habits)
 
-  before = @snapshot()
+  before = @undo_point()
   @guess.remove()
   @record_if_changed(before)
 }
@@ -310,7 +209,7 @@ pub fn Game.erase_habit(edit self) {
 pub fn Game.raise_habit(edit self) {
   claim @is_recorded(old self, is_move: @guess.habits != old @guess.habits)
 
-  before = @snapshot()
+  before = @undo_point()
   @guess.move_up()
   @record_if_changed(before)
 }
@@ -331,7 +230,7 @@ pub fn Game.drop_box(edit self, spot: Spot) {
     @study.box() == spot
   }
 
-  before = @snapshot()
+  before = @undo_point()
   if @puzzle.drop_box(edit @study, spot) { @resume() }
   @record_if_changed(before)
 }
@@ -341,7 +240,7 @@ pub fn Game.remove_box(edit self) {
   claim @has_same_past(old self) and @study.box() is none
 
   if @study.box() is none { return }
-  before = @snapshot()
+  before = @undo_point()
   @puzzle.remove_box(edit @study)
   @record_if_changed(before)
   @resume()
@@ -363,68 +262,6 @@ pub fn Game.next_room(edit self) {
   @shelved.push(Frozen.of(@study))
   @study = @shelved.remove(0).into_owned()
   @is_playing = false
-}
-
-fn Game.snapshot(self, notice: Notice? = none) -> Snapshot {
-  Snapshot { guess: @guess, study: @study, shelved: @shelved, notice }
-}
-
-// A key that changes nothing, or only the selection, isn't a move.
-fn Game.record_if_changed(edit self, take before: Snapshot) {
-  proved require before.has_fair_boxes(@puzzle)
-
-  if @guess.habits != before.guess.habits or @study != before.study {
-    @history.push(Frozen.of(before))
-  }
-}
-
-// A move adds how things stood to the end of the history, and anything else leaves that alone.
-pub spec fn Game.is_recorded(self, before: Game, is_move: Bool) -> Bool {
-  if not is_move { return @history == before.history }
-  @history.size == before.history.size + 1
-    and @history[..before.history.size] == before.history
-    and @history[before.history.size].guess == before.guess
-    and @history[before.history.size].study == before.study
-    and @history[before.history.size].shelved == before.shelved
-}
-
-// The player keeps any room where a test has failed since the move.
-pub fn Game.take_back(edit self) {
-  claim match (old @history).last() {
-    some(newest) => @history == (old @history)[..(old @history).size - 1]
-      and @guess == newest.guess
-      and @study == newest.study
-      and @shelved.size >= newest.shelved.size
-      and @shelved[..newest.shelved.size] == newest.shelved
-      and @mode is :watching
-      and not @is_playing
-    none => self == Game { ..old self, notice: :nothing_to_take_back }
-  }
-
-  // It's free, but it wins back no star, test or hint, and it loses no room.
-  claim @puzzle == old @puzzle and @earlier_cases == old @earlier_cases
-  claim @has_room((old @study).room) and every other in old @shelved { @has_room(other.room) }
-
-  before = @history.pop() else {
-    @notice = :nothing_to_take_back
-    return
-  }
-
-  gained = (@shelved + [Frozen.of(@study)]).filter(one => not before.has_room(one.room))
-  @guess = before.guess
-  @study = before.study
-  @shelved = before.shelved + gained
-  @notice = before.notice
-  @mode = :watching
-  @is_playing = false
-}
-
-pub spec fn Game.has_room(self, place: Room) -> Bool {
-  @study.room == place or any other in @shelved { other.room == place }
-}
-
-fn Snapshot.has_room(self, place: Room) -> Bool {
-  @study.room == place or @shelved.any(other => other.room == place)
 }
 
 pub fn Game.has_ghost(self) -> Bool { not @guess.habits.is_empty() }
@@ -455,7 +292,7 @@ pub fn Game.start_test(edit self) {
       and @puzzle.status == if trial.verdict is :passed { :solved } else { old @puzzle.status }
   }
 
-  @history.push(Frozen.of(@snapshot(:test_still_counts)))
+  @history.push(Frozen.of(@undo_point(:test_still_counts)))
   trial = @puzzle.take_test(@guess.habits)
   @shelved.push(Frozen.of(@study))
   @enter_test_room(trial, 0)
@@ -509,7 +346,7 @@ pub fn Game.take_hint(edit self) {
     and @puzzle.hints == old @puzzle.hints + [hint]
   claim @stars_on_screen() == max((old @puzzle).stars() - 1, 1)
 
-  @history.push(Frozen.of(@snapshot(:hint_still_counts)))
+  @history.push(Frozen.of(@undo_point(:hint_still_counts)))
   @mode = :given_hint(@puzzle.take_hint(@guess.habits))
 }
 
