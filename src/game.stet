@@ -10,7 +10,7 @@ import ./rulebook
 import ./stars { Stars }
 import ./study { Study }
 
-part game/progress, game/undo
+part game/playback, game/progress, game/testing, game/undo
 
 pub type Mode =
   | reading_help
@@ -78,52 +78,6 @@ pub fn Game.close_help(edit self) {
   @back_to_case()
 }
 
-// The two robots in the room that's being studied. There's no ghost until it has a habit, and no
-// mark until the player has watched as far as the first disagreement.
-pub data Runs { vacuum: Trail, ghost: Trail?, mark: StepIndex? }
-
-// These are worked out again for every frame, so they can't be out of date.
-pub fn Game.runs(self) -> Runs {
-  claim if result.ghost is some(ghost) {
-    match result.mark {
-      some(at) => robot.agree_before(result.vacuum, ghost, at)
-        and not robot.agree_before(result.vacuum, ghost, at + 1)
-      none => robot.agree_before(result.vacuum, ghost, @study.watched + 1)
-    }
-  } else {
-    result.mark is none
-  }
-
-  // Nothing is marked beyond the steps that have been watched.
-  claim if result.mark is some(at) { at <= @study.watched }
-
-  // The screen explains a mark by the two turns, under one set of lamps.
-  claim if result.mark is some(at) and result.ghost is some(ghost) {
-    ghost[at].senses == result.vacuum[at].senses and ghost[at].turn != result.vacuum[at].turn
-  }
-
-  // The ghost has all of the player's habits, and meets the same room and box as the vacuum.
-  claim result.vacuum == @puzzle.vacuum_trail(@study)
-  claim (result.ghost is none) == @habits_on_screen().is_empty()
-  claim if result.ghost is some(ghost) {
-    rulebook.is_obeyed(ghost, @study.room, @study.boxes, @habits_on_screen())
-  }
-
-  vacuum = @puzzle.vacuum_trail(@study)
-  habits = @ghost_habits()
-  if habits.is_empty() { return Runs { vacuum, ghost: none, mark: none } }
-
-  ghost = drive(@study.room, @study.boxes, habits)
-  mark = if first_disagreement(vacuum, ghost) is some(at) and at <= @study.watched {
-    proof puzzle.a_ghost_leaves_by_a_turn(@puzzle, @study, habits, at)
-    some(at)
-  } else {
-    none
-  }
-
-  Runs { vacuum, ghost, mark }
-}
-
 // These are the player's habits, with the menu's in the selected slot while it's open.
 pub spec fn Game.habits_on_screen(self) -> [Habit] {
   :picking(menu) = @mode else return @guess.habits
@@ -138,40 +92,6 @@ fn Game.ghost_habits(self) -> List<Habit> {
   var tried = copy @guess
   if @mode is :picking(menu) { tried.set(menu.draft) }
   tried.habits
-}
-
-pub fn Game.tick(edit self) {
-  // No step is skipped, and playing pauses at the first disagreement and at the end.
-  claim @study.now == min(old @study.now + 1, last_step)
-  claim @study.watched == max(old @study.watched, @study.now)
-  claim @is_playing == (old @is_playing and @study.now < last_step and @runs().mark != @study.now)
-
-  @study.step_forward()
-  if @study.is_at_end() or @runs().mark == @study.now { @is_playing = false }
-}
-
-pub fn Game.play_or_pause(edit self) {
-  @is_playing = not @is_playing
-  if @is_playing and @study.is_at_end() { @study.go_to(0) }
-}
-
-pub fn Game.pause_at(edit self, step: StepIndex) {
-  @is_playing = false
-  @study.go_to(step)
-}
-
-pub fn Game.go_to_mark(edit self) {
-  if @runs().mark is some(at) { @pause_at(at) }
-}
-
-pub fn Game.step_forward(edit self) {
-  @is_playing = false
-  @study.step_forward()
-}
-
-pub fn Game.step_back(edit self) {
-  @is_playing = false
-  @study.step_back()
 }
 
 pub fn Game.select_previous(edit self) { @guess.select_previous() }
@@ -258,86 +178,7 @@ fn Game.resume(edit self) {
   @is_playing = true
 }
 
-pub fn Game.next_room(edit self) {
-  @shelved.push(Frozen.of(@study))
-  @study = @shelved.remove(0).into_owned()
-  @is_playing = false
-}
-
 pub fn Game.has_ghost(self) -> Bool { not @guess.habits.is_empty() }
-
-// The stars mustn't give away a test that's still being acted out.
-pub fn Game.stars_on_screen(self) -> Stars {
-  if @mode is :testing(_, _) { @puzzle.stars_before_last_test() } else { @puzzle.stars() }
-}
-
-pub fn Game.start_test(edit self) {
-  claim @is_recorded(old self, is_move: true)
-  claim @guess == old @guess and @mode is :testing(_, 0)
-  claim @puzzle.has_same_secret(old @puzzle)
-
-  // The test counts at once, but the stars on the screen don't give it away.
-  claim @puzzle.tests_taken == old @puzzle.tests_taken + 1
-  claim @stars_on_screen() == (old @puzzle).stars()
-  claim if @mode is :testing(trial, _) {
-    every place in trial.rooms { @puzzle.has_dealt(place) }
-  }
-
-  // All of the player's habits are judged, in three new rooms, and only a pass solves the case.
-  claim if @mode is :testing(trial, _) {
-    trial.rooms.size == 3
-      and (every place in trial.rooms { not (old @puzzle).has_dealt(place) })
-      and (trial.verdict is :passed)
-        == (every place in trial.rooms { (old @puzzle).is_matched_in(place, @guess.habits) })
-      and @puzzle.status == if trial.verdict is :passed { :solved } else { old @puzzle.status }
-  }
-
-  @history.push(Frozen.of(@undo_point(:test_still_counts)))
-  trial = @puzzle.take_test(@guess.habits)
-  @shelved.push(Frozen.of(@study))
-  @enter_test_room(trial, 0)
-}
-
-fn Game.enter_test_room(edit self, trial: Trial, at: Size) {
-  @study =
-    Study.new("Test {@puzzle.tests_taken}, room {at + 1} of {test_room_count}", trial.rooms[at])
-  @mode = :testing(trial, at)
-  @is_playing = true
-}
-
-pub fn Game.tick_test(edit self, trial: Trial, at: Size) {
-  claim @puzzle == old @puzzle
-
-  if (at, @study.now) == end_of(trial) {
-    @finish_test(trial)
-  } else if @study.is_at_end() {
-    @enter_test_room(trial, at + 1)
-  } else {
-    @study.step_forward()
-  }
-}
-
-pub fn Game.finish_test(edit self, trial: Trial) {
-  claim @puzzle == old @puzzle
-  claim match trial.verdict {
-    :passed => @mode is :case_closed
-    :failed(at, step) =>
-      @mode is :test_failed and @study.room == trial.rooms[at] and @study.now == step
-  }
-
-  (at, step) = end_of(trial)
-  @enter_test_room(trial, at)
-  @pause_at(step)
-  @mode = if trial.verdict is :passed { :case_closed } else { :test_failed }
-}
-
-// Returns the room and the step at which a test stops.
-fn end_of(trial: Trial) -> (Size, StepIndex) {
-  match trial.verdict {
-    :passed => (test_room_count - 1, last_step)
-    :failed(at, step) => (at, step)
-  }
-}
 
 pub fn Game.take_hint(edit self) {
   claim @is_recorded(old self, is_move: true)
