@@ -1,4 +1,5 @@
 // The state of the interface, and what the player can do to it. It knows nothing about the screen.
+// This file has the state, the help, hints and the end of a case. Each other subject has a part.
 import bytes { Bytes }
 import ./guess { Guess, Menu }
 import ./habit { Habit }
@@ -10,7 +11,7 @@ import ./rulebook
 import ./stars { Stars }
 import ./study { Study }
 
-part game/playback, game/progress, game/testing, game/undo
+part game/box, game/habits, game/playback, game/progress, game/testing, game/undo
 
 pub type Mode =
   | reading_help
@@ -68,6 +69,10 @@ pub fn Game.new(seed: u32, number: CaseNumber, is_practice: Bool) -> Game {
   Game { seed, is_practice, puzzle: dealt, study: Study.new("Home", dealt.home) }
 }
 
+pub fn Game.back_to_case(edit self) {
+  @mode = if @puzzle.status is :open { :watching } else { :case_closed }
+}
+
 pub fn Game.begin_on_help(edit self) {
   @is_help_unread = true
   @mode = :reading_help
@@ -77,108 +82,6 @@ pub fn Game.close_help(edit self) {
   @is_help_unread = false
   @back_to_case()
 }
-
-// These are the player's habits, with the menu's in the selected slot while it's open.
-pub spec fn Game.habits_on_screen(self) -> [Habit] {
-  :picking(menu) = @mode else return @guess.habits
-  after = min(@guess.selected + 1, @guess.habits.size)
-  @guess.habits[..@guess.selected] + [menu.draft] + @guess.habits[after..]
-}
-
-// The ghost tries out the menu's habit before it's kept.
-fn Game.ghost_habits(self) -> List<Habit> {
-  claim result == @habits_on_screen()
-
-  var tried = copy @guess
-  if @mode is :picking(menu) { tried.set(menu.draft) }
-  tried.habits
-}
-
-pub fn Game.select_previous(edit self) { @guess.select_previous() }
-
-pub fn Game.select_next(edit self) { @guess.select_next() }
-
-pub fn Game.open_menu(edit self) {
-  @is_playing = false
-  @mode = :picking(@guess.open_menu())
-}
-
-// The next slot is selected afterward, so that several habits can be entered in a row.
-pub fn Game.keep_habit(edit self, menu: Menu) {
-  claim @is_recorded(old self, is_move: @guess.habits != old @guess.habits)
-  claim if old @guess.selected == (old @guess.habits).size {
-    @guess.habits == old @guess.habits + [menu.draft]
-      and (@guess.selected == @guess.habits.size or @guess.habits.size == habit.max_habits)
-  }
-
-  before = @undo_point()
-  @guess.set(menu.draft)
-  @guess.select_next()
-  @record_if_changed(before)
-  @mode = :watching
-}
-
-pub fn Game.erase_habit(edit self) {
-  claim @is_recorded(old self, is_move: @guess.habits != old @guess.habits)
-
-  before = @undo_point()
-  @guess.remove()
-  @record_if_changed(before)
-}
-
-pub fn Game.raise_habit(edit self) {
-  claim @is_recorded(old self, is_move: @guess.habits != old @guess.habits)
-
-  before = @undo_point()
-  @guess.move_up()
-  @record_if_changed(before)
-}
-
-// The box starts out over the tile that the vacuum is about to drive to.
-pub fn Game.pick_up_box(edit self) {
-  step = @puzzle.vacuum_trail(@study)[@study.now]
-  @is_playing = false
-  @mode = :aiming(step.spot.toward(step.heading) else step.spot)
-}
-
-// The player goes on aiming if the box can't go there.
-pub fn Game.drop_box(edit self, spot: Spot) {
-  claim @is_recorded(old self, is_move: @study != old @study)
-  claim @has_same_past(old self)
-  claim if not rulebook.is_solid(spot.column, spot.row, @study.room, none)
-      and @puzzle.vacuum_trail(@study)[@study.now].spot != spot {
-    @study.box() == spot
-  }
-
-  before = @undo_point()
-  if @puzzle.drop_box(edit @study, spot) { @resume() }
-  @record_if_changed(before)
-}
-
-pub fn Game.remove_box(edit self) {
-  claim @is_recorded(old self, is_move: @study != old @study)
-  claim @has_same_past(old self) and @study.box() is none
-
-  if @study.box() is none { return }
-  before = @undo_point()
-  @puzzle.remove_box(edit @study)
-  @record_if_changed(before)
-  @resume()
-}
-
-// The player is at the same step, and up to it the vacuum has done just what it had before.
-pub spec fn Game.has_same_past(self, before: Game) -> Bool {
-  @study.now == before.study.now and every at in 0..=@study.now {
-    @puzzle.vacuum_trail(@study)[at] == before.puzzle.vacuum_trail(before.study)[at]
-  }
-}
-
-fn Game.resume(edit self) {
-  @mode = :watching
-  @is_playing = true
-}
-
-pub fn Game.has_ghost(self) -> Bool { not @guess.habits.is_empty() }
 
 pub fn Game.take_hint(edit self) {
   claim @is_recorded(old self, is_move: true)
@@ -216,10 +119,6 @@ pub fn Game.closed_cases(self) -> List<ClosedCase> {
   var cases = copy @earlier_cases
   if @puzzle.outcome() is some(latest) { cases.push(latest) }
   cases
-}
-
-pub fn Game.back_to_case(edit self) {
-  @mode = if @puzzle.status is :open { :watching } else { :case_closed }
 }
 
 pub fn Game.next_case(edit self) {

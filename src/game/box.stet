@@ -1,0 +1,46 @@
+// Aiming the box, dropping it and taking it away.
+part of game
+
+// The box starts out over the tile that the vacuum is about to drive to.
+pub fn Game.pick_up_box(edit self) {
+  step = @puzzle.vacuum_trail(@study)[@study.now]
+  @is_playing = false
+  @mode = :aiming(step.spot.toward(step.heading) else step.spot)
+}
+
+// The player goes on aiming if the box can't go there.
+pub fn Game.drop_box(edit self, spot: Spot) {
+  claim @is_recorded(old self, is_move: @study != old @study)
+  claim @has_same_past(old self)
+  claim if not rulebook.is_solid(spot.column, spot.row, @study.room, none)
+      and @puzzle.vacuum_trail(@study)[@study.now].spot != spot {
+    @study.box() == spot
+  }
+
+  before = @undo_point()
+  if @puzzle.drop_box(edit @study, spot) { @resume() }
+  @record_if_changed(before)
+}
+
+pub fn Game.remove_box(edit self) {
+  claim @is_recorded(old self, is_move: @study != old @study)
+  claim @has_same_past(old self) and @study.box() is none
+
+  if @study.box() is none { return }
+  before = @undo_point()
+  @puzzle.remove_box(edit @study)
+  @record_if_changed(before)
+  @resume()
+}
+
+// The player is at the same step, and up to it the vacuum has done just what it had before.
+pub spec fn Game.has_same_past(self, before: Game) -> Bool {
+  @study.now == before.study.now and every at in 0..=@study.now {
+    @puzzle.vacuum_trail(@study)[at] == before.puzzle.vacuum_trail(before.study)[at]
+  }
+}
+
+fn Game.resume(edit self) {
+  @mode = :watching
+  @is_playing = true
+}
