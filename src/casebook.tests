@@ -13,7 +13,7 @@ test "I come back paused, to the same step, habit, box, tape and mark" {
 
   you.leave_and_come_back()
   you.wait(3)
-  expect you.screen() == before and you.state.study.watched == 39
+  expect you.screen() == before and you.state.rooms.shown.watched == 39
 }
 
 test "an open menu, aim, question or page is cancelled" {

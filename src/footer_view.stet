@@ -31,10 +31,10 @@ pub fn draw(state: Game, runs: Runs) {
     }
     :aiming(spot) => {
       ui.label(" Drop the box in the vacuum's way, or beside its path, and see what it does.")
-      is_free = state.puzzle.has_space_for_box(state.study, spot)
+      is_free = state.puzzle.has_space_for_box(state.rooms.shown, spot)
       ui.label(if is_free { "" } else { " Something is already there." }, style: look.wrong)
       key_line(["←↑↓→ aim", "b/enter drop", "esc cancel"])
-      if state.study.box() is not none { key_line(["x take the box away"]) }
+      if state.rooms.shown.box() is not none { key_line(["x take the box away"]) }
     }
     :testing(_, at) => {
       ui.label(
@@ -110,7 +110,7 @@ fn playback_hints(state: Game, runs: Runs) -> List<Str> {
     "s/e start/end",
   ]
   if runs.mark is not none { hints.push("d go to ×") }
-  if not state.shelved.is_empty() { hints.push("tab next room") }
+  if not state.rooms.shelved.is_empty() { hints.push("tab next room") }
   hints
 }
 
@@ -133,7 +133,10 @@ fn ghost_line(state: Game, runs: Runs) {
       style: look.wrong,
     )
   } else {
-    ui.label(" Your ghost matches as far as step {state.study.watched + 1}.", style: look.correct)
+    ui.label(
+      " Your ghost matches as far as step {state.rooms.shown.watched + 1}.",
+      style: look.correct,
+    )
   }
 }
 

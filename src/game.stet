@@ -4,6 +4,7 @@ import bytes { Bytes }
 import ./guess { Guess, Menu }
 import ./habit { Habit }
 import ./level { CaseNumber }
+import ./player_rooms { PlayerRooms }
 import ./puzzle { ClosedCase, Hint, Puzzle, Trial, test_room_count }
 import ./robot { StepIndex, Trail, drive, first_disagreement, last_step }
 import ./room { Room, Spot }
@@ -32,10 +33,7 @@ pub type Game {
   // The cases before this one, oldest first.
   pub readonly earlier_cases: List<ClosedCase> = [],
   pub readonly puzzle: Puzzle,
-  pub readonly study: Study,
-  // The player's other rooms: their home, and each one where a test failed. They're frozen so that
-  // a copy of the list is cheap.
-  pub readonly shelved: List<Frozen<Study>> = [],
+  pub readonly rooms: PlayerRooms,
   pub readonly guess: Guess = Guess.new(),
   pub mode: Mode = :watching,
   // The player hasn't yet closed the help that the game began on.
@@ -43,12 +41,12 @@ pub type Game {
   pub notice: Notice? = none,
   pub readonly is_playing: Bool = true,
   // How things stood before each move in this case and this sitting, oldest first. The whole game
-  // is copied for every key, so these are frozen too.
+  // is copied for every key, so these are frozen.
   pub readonly history: List<Frozen<UndoPoint>> = [],
 }
   // This holds however often the player rewinds, moves the box or changes rooms.
-  claim @puzzle.is_box_fair(@study) and every other in @shelved { @puzzle.is_box_fair(other.value) }
-  claim every before in @history { before.has_fair_boxes(@puzzle) }
+  claim @rooms.is_box_fair_in_every_room(@puzzle)
+  claim every before in @history { before.rooms.is_box_fair_in_every_room(@puzzle) }
   // Looking around isn't a move, and changes no habit.
   claim every pub method except [
     keep_habit,
@@ -66,7 +64,8 @@ pub type Game {
 
 pub fn Game.new(seed: u32, number: CaseNumber, is_practice: Bool) -> Game {
   dealt = Puzzle.new(seed, number)
-  Game { seed, is_practice, puzzle: dealt, study: Study.new("Home", dealt.home) }
+  rooms = PlayerRooms { shown: Study.new("Home", dealt.home) }
+  Game { seed, is_practice, puzzle: dealt, rooms }
 }
 
 pub fn Game.back_to_case(edit self) {

@@ -69,7 +69,7 @@ test "a test is acted out room by room, as far as the step where it fails" {
     }
   }
 
-  expect you.screen().contains("Not yet!") and you.state.study.room == rooms[last_room]
+  expect you.screen().contains("Not yet!") and you.state.rooms.shown.room == rooms[last_room]
 }
 
 test "a test that's passed is acted out in the rooms that were judged" {
@@ -78,7 +78,7 @@ test "a test that's passed is acted out in the rooms that were judged" {
   you.press("t")
   :testing(trial, _) = copy you.state.mode else panic("t starts a test")
   for place in trial.rooms {
-    expect you.state.study.room == place
+    expect you.state.rooms.shown.room == place
     you.wait(120)
   }
 }
@@ -156,7 +156,7 @@ test "no keys put the box on the vacuum, cut off the screen or leak the secret" 
     expect not screen.contains("…")
     expect not screen.contains("panic")
     expect not screen.contains("What the vacuum was") or you.state.puzzle.status is not :open
-    for at, step in you.state.runs().vacuum { expect you.state.study.boxes[at] != step.spot }
+    for at, step in you.state.runs().vacuum { expect you.state.rooms.shown.boxes[at] != step.spot }
   }
 }
 

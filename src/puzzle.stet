@@ -143,7 +143,7 @@ pub fn Puzzle.remove_box(self, edit shown: Study) {
 }
 
 // This is `is_box_fair` in a form that the reader of a casebook can run.
-pub fn Puzzle.has_fair_box(self, shown: Study) -> Bool {
+pub fn Puzzle.passes_box_check(self, shown: Study) -> Bool {
   claim result == @is_box_fair(shown)
 
   for at, step in @vacuum_trail(shown) {

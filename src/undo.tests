@@ -56,7 +56,7 @@ test "an early box is taken back, with the later box and the tape that it wiped"
   you.press("{right.repeat(19)}bb{right.repeat(40)}{left.repeat(55)}bb")
   expect you.screen().contains("Steps 1 to 5.")
   you.press("z")
-  expect you.is_paused_at(5) and you.state.study.watched == 59
+  expect you.is_paused_at(5) and you.state.rooms.shown.watched == 59
   for step in 5..=21 {
     expect you.is_paused_at(step) and you.screen().contains("BOX") == (step >= 20)
     if step == 21 { expect you.screen().contains("● bump") }
@@ -65,7 +65,7 @@ test "an early box is taken back, with the later box and the tape that it wiped"
 
   you.press("z")
   expect you.is_paused_at(20) and you.screen().contains("Steps 1 to 20.")
-  expect you.state.study.boxes.all(box => box is none)
+  expect you.state.rooms.shown.boxes.all(box => box is none)
 }
 
 test "looking around isn't a move, and nor is a key that changes nothing" {
@@ -97,7 +97,7 @@ test "raising a habit above its twin isn't a move" {
 test "dropping the box where it is already is a move only if it wipes the tape" {
   var you = player_with([])
   you.press("{right.repeat(4)}bb")
-  box = you.state.study.box() else panic("it was dropped")
+  box = you.state.rooms.shown.box() else panic("it was dropped")
   you.state.drop_box(box)
   you.press("{right.repeat(3)}{left.repeat(3)}")
   before = you.screen()
@@ -105,7 +105,7 @@ test "dropping the box where it is already is a move only if it wipes the tape" 
   you.press("z")
   expect you.screen() == before and before.contains("Steps 1 to 8.")
   you.press("z")
-  expect you.state.study.box() is none
+  expect you.state.rooms.shown.box() is none
 }
 
 test "z goes back to the room of the move, and puts the other rooms back too" {
@@ -126,7 +126,7 @@ test "z doesn't go back past the start of the case" {
   you.add_habit(b)
   you.press("zzz")
   expect you.screen().contains("Case 5:") and you.state.guess.habits.is_empty()
-  expect you.state.study.room == you.state.puzzle.home and you.screen().contains(nothing)
+  expect you.state.rooms.shown.room == you.state.puzzle.home and you.screen().contains(nothing)
 }
 
 test "z works wherever h does, and the screen shows it there" {
@@ -194,7 +194,7 @@ test "z goes back to before a test, which still counts, and its room stays mine"
   you.press("{right.repeat(4)}{up}x")
   before = you.screen()
   you.press("t\r")
-  failed_in = copy you.state.study.room
+  failed_in = copy you.state.rooms.shown.room
   you.press(each("z", "\rez", "\tez"))
   expect you.screen().lines()[1..20] == before.lines()[1..20] and you.stars() == 2
   expect you.screen().contains("You're back before your test, but it still counts.")
@@ -204,7 +204,7 @@ test "z goes back to before a test, which still counts, and its room stays mine"
   you.press("zzz")
   expect you.screen().contains(nothing) and you.stars() == 2
   you.press("\t")
-  expect you.screen().contains("╭ Test 1") and you.state.study.room == failed_in
+  expect you.screen().contains("╭ Test 1") and you.state.rooms.shown.room == failed_in
   you.press("\t")
   expect you.screen().contains("╭ Home")
 }

@@ -50,9 +50,9 @@ fn draw(state: Game) {
 
 fn panels(state: Game, runs: Runs) {
   ui.row(() => {
-    room_view.panel(state.study, runs, if state.mode is :aiming(spot) { spot } else { none })
+    room_view.panel(state.rooms.shown, runs, if state.mode is :aiming(spot) { spot } else { none })
     ui.column(width: :fill, () => {
-      lamp_panel(state, runs.vacuum[state.study.now].senses)
+      lamp_panel(state, runs.vacuum[state.rooms.shown.now].senses)
       if state.mode is :picking(menu) {
         habit_view.menu_panel(menu)
       } else {
@@ -66,7 +66,7 @@ fn panels(state: Game, runs: Runs) {
   } else if state.mode is :reading_hints | :given_hint(_) {
     hint_view.panel(state.puzzle.hints)
   } else {
-    tape_view.panel(state.study, runs)
+    tape_view.panel(state.rooms.shown, runs)
   }
 }
 
@@ -82,7 +82,7 @@ fn title_line(state: Game) {
 
 fn lamp_panel(state: Game, sensed: Senses) {
   paused = if state.is_playing { "" } else { ", paused" }
-  ui.panel("Lamps at step {state.study.now + 1} of {step_count}{paused}", () => {
+  ui.panel("Lamps at step {state.rooms.shown.now + 1} of {step_count}{paused}", () => {
     ui.styled_text(Lamp.all.flat_map(lamp => lamp_runs(lamp, sensed)), wraps: false)
   })
 }

@@ -46,7 +46,7 @@ test "playing stops at the end, and space then starts again" {
 test "a small window says so, and the game waits" {
   var you = Player.new(size: (79, 24))
   you.wait(3)
-  expect you.screen().contains("needs a window of 80 by 24") and you.state.study.now == 0
+  expect you.screen().contains("needs a window of 80 by 24") and you.state.rooms.shown.now == 0
   you.press("q")
   expect you.session.has_quit()
 }
@@ -152,7 +152,8 @@ test "a box that's dropped on a stuck ghost is seen when the vacuum bumps into i
 test "the box can't be dropped on the vacuum or on furniture" {
   var you = Player.new()
   you.press("b{left.repeat(each(1, 4))}\r")
-  expect you.screen().contains("Something is already there.") and you.state.study.box() is none
+  expect you.screen().contains("Something is already there.")
+    and you.state.rooms.shown.box() is none
 }
 
 test "the box isn't there before it was dropped, or after it's taken away" {
@@ -189,7 +190,7 @@ test "a failed test stops at the mark, whether it's watched or skipped" {
   you.add_habit(bump_right)
   you.press("t")
   if each(true, false) { you.press("\r") } else { you.wait(120) }
-  expect you.screen().contains("Not yet!") and you.state.runs().mark == you.state.study.now
+  expect you.screen().contains("Not yet!") and you.state.runs().mark == you.state.rooms.shown.now
   expect you.screen().contains("the vacuum turns left, but your ghost turns right")
 }
 
@@ -197,7 +198,7 @@ test "the room of a failed test can be studied, and the next test has other room
   var you = Player.new()
   you.add_habit(bump_right)
   you.press("t\r\r")
-  failed_in = copy you.state.study.room
+  failed_in = copy you.state.rooms.shown.room
   you.press("\t")
   expect you.screen().contains("╭ Home")
   you.press("\t")
@@ -206,7 +207,7 @@ test "the room of a failed test can be studied, and the next test has other room
   you.press("{up}x")
   you.add_habit(bump_left)
   you.press("t")
-  expect you.state.study.room != failed_in
+  expect you.state.rooms.shown.room != failed_in
   you.press("\r")
   expect you.screen().contains("It took you 2 tests.")
 }

@@ -11,14 +11,14 @@ pub fn Game.runs(self) -> Runs {
     match result.mark {
       some(at) => robot.agree_before(result.vacuum, ghost, at)
         and not robot.agree_before(result.vacuum, ghost, at + 1)
-      none => robot.agree_before(result.vacuum, ghost, @study.watched + 1)
+      none => robot.agree_before(result.vacuum, ghost, @rooms.shown.watched + 1)
     }
   } else {
     result.mark is none
   }
 
   // Nothing is marked beyond the steps that have been watched.
-  claim if result.mark is some(at) { at <= @study.watched }
+  claim if result.mark is some(at) { at <= @rooms.shown.watched }
 
   // The screen explains a mark by the two turns, under one set of lamps.
   claim if result.mark is some(at) and result.ghost is some(ghost) {
@@ -26,19 +26,19 @@ pub fn Game.runs(self) -> Runs {
   }
 
   // The ghost has all of the player's habits, and meets the same room and box as the vacuum.
-  claim result.vacuum == @puzzle.vacuum_trail(@study)
+  claim result.vacuum == @puzzle.vacuum_trail(@rooms.shown)
   claim (result.ghost is none) == @habits_on_screen().is_empty()
   claim if result.ghost is some(ghost) {
-    rulebook.is_obeyed(ghost, @study.room, @study.boxes, @habits_on_screen())
+    rulebook.is_obeyed(ghost, @rooms.shown.room, @rooms.shown.boxes, @habits_on_screen())
   }
 
-  vacuum = @puzzle.vacuum_trail(@study)
+  vacuum = @puzzle.vacuum_trail(@rooms.shown)
   habits = @ghost_habits()
   if habits.is_empty() { return Runs { vacuum, ghost: none, mark: none } }
 
-  ghost = drive(@study.room, @study.boxes, habits)
-  mark = if first_disagreement(vacuum, ghost) is some(at) and at <= @study.watched {
-    proof puzzle.a_ghost_leaves_by_a_turn(@puzzle, @study, habits, at)
+  ghost = drive(@rooms.shown.room, @rooms.shown.boxes, habits)
+  mark = if first_disagreement(vacuum, ghost) is some(at) and at <= @rooms.shown.watched {
+    proof puzzle.a_ghost_leaves_by_a_turn(@puzzle, @rooms.shown, habits, at)
     some(at)
   } else {
     none
@@ -49,22 +49,23 @@ pub fn Game.runs(self) -> Runs {
 
 pub fn Game.tick(edit self) {
   // No step is skipped, and playing pauses at the first disagreement and at the end.
-  claim @study.now == min(old @study.now + 1, last_step)
-  claim @study.watched == max(old @study.watched, @study.now)
-  claim @is_playing == (old @is_playing and @study.now < last_step and @runs().mark != @study.now)
+  claim @rooms.shown.now == min(old @rooms.shown.now + 1, last_step)
+  claim @rooms.shown.watched == max(old @rooms.shown.watched, @rooms.shown.now)
+  claim @is_playing
+    == (old @is_playing and @rooms.shown.now < last_step and @runs().mark != @rooms.shown.now)
 
-  @study.step_forward()
-  if @study.is_at_end() or @runs().mark == @study.now { @is_playing = false }
+  @rooms.shown.step_forward()
+  if @rooms.shown.is_at_end() or @runs().mark == @rooms.shown.now { @is_playing = false }
 }
 
 pub fn Game.play_or_pause(edit self) {
   @is_playing = not @is_playing
-  if @is_playing and @study.is_at_end() { @study.go_to(0) }
+  if @is_playing and @rooms.shown.is_at_end() { @rooms.shown.go_to(0) }
 }
 
 pub fn Game.pause_at(edit self, step: StepIndex) {
   @is_playing = false
-  @study.go_to(step)
+  @rooms.shown.go_to(step)
 }
 
 pub fn Game.go_to_mark(edit self) {
@@ -73,16 +74,15 @@ pub fn Game.go_to_mark(edit self) {
 
 pub fn Game.step_forward(edit self) {
   @is_playing = false
-  @study.step_forward()
+  @rooms.shown.step_forward()
 }
 
 pub fn Game.step_back(edit self) {
   @is_playing = false
-  @study.step_back()
+  @rooms.shown.step_back()
 }
 
 pub fn Game.next_room(edit self) {
-  @shelved.push(Frozen.of(@study))
-  @study = @shelved.remove(0).into_owned()
+  @rooms.show_next()
   @is_playing = false
 }

@@ -7,6 +7,7 @@ pub type Progress {
   seed: u32,
   earlier_cases: List<ClosedCase>,
   puzzle: Puzzle,
+  // Casebooks keep the player's rooms as these two fields, which `rooms` puts together.
   study: Study,
   shelved: List<Study>,
   guess: Guess,
@@ -14,9 +15,15 @@ pub type Progress {
   // A casebook from before this was kept doesn't open on the help.
   is_help_unread: Bool = false,
 }
-  claim @puzzle.has_fair_box(@study) and every other in @shelved { @puzzle.has_fair_box(other) }
+  // This one is run, on each casebook that's read, so it can't use the spec that `Game` claims.
+  claim @puzzle.passes_box_check(@study)
+    and every other in @shelved { @puzzle.passes_box_check(other) }
 
 pub Progress is Bytes { is_saved = true }
+
+fn Progress.rooms(self) -> PlayerRooms {
+  PlayerRooms { shown: @study, shelved: @shelved.map(other => Frozen.of(other)) }
+}
 
 // A test that's being acted out is kept as its result. A menu, an aim or a question isn't kept.
 pub fn Game.progress(self) -> Progress {
@@ -28,7 +35,7 @@ pub fn Game.progress(self) -> Progress {
         and result.study.room == trial.rooms[at]
         and result.study.now == step
     }
-    else => result.study == @study
+    else => result.study == @rooms.shown
   }
 
   var settled = copy self
@@ -37,8 +44,8 @@ pub fn Game.progress(self) -> Progress {
     seed: settled.seed,
     earlier_cases: settled.earlier_cases,
     puzzle: settled.puzzle,
-    study: settled.study,
-    shelved: settled.shelved.map(other => copy other.value),
+    study: settled.rooms.shown,
+    shelved: settled.rooms.shelved.map(other => copy other.value),
     guess: settled.guess,
     is_at_failed_test: settled.mode is :test_failed,
     is_help_unread: @is_help_unread,
@@ -46,7 +53,7 @@ pub fn Game.progress(self) -> Progress {
 }
 
 pub fn Game.come_back_to(take kept: Progress) -> Game {
-  claim result.has_work_of(kept) and result.study == kept.study and not result.is_playing
+  claim result.has_work_of(kept) and result.rooms.shown == kept.study and not result.is_playing
   claim result.stars_on_screen() == kept.puzzle.stars() and result.history.is_empty()
   claim result.is_help_unread == kept.is_help_unread
   claim if kept.is_help_unread {
@@ -64,8 +71,7 @@ pub fn Game.come_back_to(take kept: Progress) -> Game {
     is_practice: false,
     earlier_cases: kept.earlier_cases,
     puzzle: kept.puzzle,
-    study: kept.study,
-    shelved: kept.shelved.map(other => Frozen.of(other)),
+    rooms: kept.rooms(),
     guess: kept.guess,
     is_playing: false,
   }
@@ -82,7 +88,7 @@ pub spec fn Game.has_work_of(self, kept: Progress) -> Bool {
     and @puzzle == kept.puzzle
     and @earlier_cases == kept.earlier_cases
     and @guess == kept.guess
-    and @shelved.map(other => other.value) == kept.shelved
+    and @rooms.shelved.map(other => other.value) == kept.shelved
 }
 
 // Compares all but what a game may forget if it's killed. It goes by their bytes, since `==` can't

@@ -24,12 +24,12 @@ pub fn Game.start_test(edit self) {
 
   @history.push(Frozen.of(@undo_point(:test_still_counts)))
   trial = @puzzle.take_test(@guess.habits)
-  @shelved.push(Frozen.of(@study))
+  @rooms.shelve()
   @enter_test_room(trial, 0)
 }
 
 fn Game.enter_test_room(edit self, trial: Trial, at: Size) {
-  @study =
+  @rooms.shown =
     Study.new("Test {@puzzle.tests_taken}, room {at + 1} of {test_room_count}", trial.rooms[at])
   @mode = :testing(trial, at)
   @is_playing = true
@@ -38,12 +38,12 @@ fn Game.enter_test_room(edit self, trial: Trial, at: Size) {
 pub fn Game.tick_test(edit self, trial: Trial, at: Size) {
   claim @puzzle == old @puzzle
 
-  if (at, @study.now) == end_of(trial) {
+  if (at, @rooms.shown.now) == end_of(trial) {
     @finish_test(trial)
-  } else if @study.is_at_end() {
+  } else if @rooms.shown.is_at_end() {
     @enter_test_room(trial, at + 1)
   } else {
-    @study.step_forward()
+    @rooms.shown.step_forward()
   }
 }
 
@@ -52,7 +52,7 @@ pub fn Game.finish_test(edit self, trial: Trial) {
   claim match trial.verdict {
     :passed => @mode is :case_closed
     :failed(at, step) =>
-      @mode is :test_failed and @study.room == trial.rooms[at] and @study.now == step
+      @mode is :test_failed and @rooms.shown.room == trial.rooms[at] and @rooms.shown.now == step
   }
 
   (at, step) = end_of(trial)
