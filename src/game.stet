@@ -7,7 +7,7 @@ import ./level { CaseNumber }
 import ./player_rooms { PlayerRooms }
 import ./puzzle { ClosedCase, Hint, Puzzle, Trial, test_room_count }
 import ./robot { StepIndex, Trail, drive, first_disagreement, last_step }
-import ./room { Room, Spot }
+import ./room { Heading, Room, Spot }
 import ./rulebook
 import ./stars { Stars }
 import ./study { Study }
@@ -35,10 +35,10 @@ pub type Game {
   pub readonly puzzle: Puzzle,
   pub readonly rooms: PlayerRooms,
   pub readonly guess: Guess = Guess.new(),
-  pub mode: Mode = :watching,
+  pub readonly mode: Mode = :watching,
   // The player hasn't yet closed the help that the game began on.
   pub readonly is_help_unread: Bool = false,
-  pub notice: Notice? = none,
+  pub readonly notice: Notice? = none,
   pub readonly is_playing: Bool = true,
   // How things stood before each move in this case and this sitting, oldest first. The whole game
   // is copied for every key, so these are frozen.
@@ -68,19 +68,24 @@ pub fn Game.new(seed: u32, number: CaseNumber, is_practice: Bool) -> Game {
   Game { seed, is_practice, puzzle: dealt, rooms }
 }
 
+// Puts away whatever page, menu, question or message is open.
 pub fn Game.back_to_case(edit self) {
   @mode = if @puzzle.status is :open { :watching } else { :case_closed }
 }
 
 pub fn Game.begin_on_help(edit self) {
   @is_help_unread = true
-  @mode = :reading_help
+  @open_help()
 }
+
+pub fn Game.open_help(edit self) { @mode = :reading_help }
 
 pub fn Game.close_help(edit self) {
   @is_help_unread = false
   @back_to_case()
 }
+
+pub fn Game.open_hints(edit self) { @mode = :reading_hints }
 
 pub fn Game.take_hint(edit self) {
   claim @is_recorded(old self, is_move: true)
@@ -93,12 +98,16 @@ pub fn Game.take_hint(edit self) {
   @mode = :given_hint(@puzzle.take_hint(@guess.habits))
 }
 
+pub fn Game.offer_to_give_up(edit self) { @mode = :giving_up }
+
 pub fn Game.give_up(edit self) {
   claim @puzzle.status is :given_up and @puzzle.has_same_secret(old @puzzle)
 
   @puzzle.give_up()
   @mode = :case_closed
 }
+
+pub fn Game.open_casebook(edit self) { @mode = :reading_casebook }
 
 pub fn Game.closed_cases(self) -> List<ClosedCase> {
   claim if @puzzle.status is :open {

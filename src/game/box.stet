@@ -5,7 +5,12 @@ part of game
 pub fn Game.pick_up_box(edit self) {
   step = @puzzle.vacuum_trail(@rooms.shown)[@rooms.shown.now]
   @is_playing = false
-  @mode = :aiming(step.spot.toward(step.heading) else step.spot)
+  @aim_beside(step.spot, step.heading)
+}
+
+// The aim stops at the walls.
+pub fn Game.aim_beside(edit self, spot: Spot, way: Heading) {
+  @mode = :aiming(spot.toward(way) else spot)
 }
 
 // The player goes on aiming if the box can't go there.

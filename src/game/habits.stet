@@ -25,8 +25,10 @@ pub fn Game.select_next(edit self) { @guess.select_next() }
 
 pub fn Game.open_menu(edit self) {
   @is_playing = false
-  @mode = :picking(@guess.open_menu())
+  @show_menu(@guess.open_menu())
 }
+
+pub fn Game.show_menu(edit self, menu: Menu) { @mode = :picking(menu) }
 
 // The next slot is selected afterward, so that several habits can be entered in a row.
 pub fn Game.keep_habit(edit self, menu: Menu) {

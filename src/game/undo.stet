@@ -60,6 +60,8 @@ pub fn Game.take_back(edit self) {
   @is_playing = false
 }
 
+pub fn Game.put_notice_away(edit self) { @notice = none }
+
 pub spec fn Game.has_room(self, place: Room) -> Bool {
   @rooms.shown.room == place or any other in @rooms.shelved { other.room == place }
 }
