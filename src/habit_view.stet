@@ -5,9 +5,13 @@ import ./guess { Guess, Menu, Part }
 import ./habit { Habit, Pairing, Timing, Turn, max_habits }
 import ./look { muted, run, strong }
 import ./senses { Lamp }
+import ./tape_view
+
+// The list has a row for each slot, and one for "otherwise". The menu takes its place.
+const list_height = max_habits + 1 + look.border_rows
 
 pub fn list_panel(guessed: Guess, is_editable: Bool) {
-  ui.panel("Your habits: the first due decides", height: :fixed(max_habits + 3), () => {
+  ui.panel("Your habits: the first due decides", height: :fixed(list_height), () => {
     for at, one in guessed.habits {
       ui.styled_text(
         [cursor(is_editable and at == guessed.selected)] + habit_runs(one),
@@ -44,7 +48,7 @@ pub fn pairing_runs(pairing: Pairing) -> List<Run> {
 pub fn menu_panel(menu: Menu) {
   ui.panel(
     "Pick a habit",
-    height: :fixed(max_habits + 3),
+    height: :fixed(list_height),
     border_style: Style { color: look.ghost_color },
     () => ui.row(() => {
       menu_column(menu, :timing, Timing.all.map(timing => timing.words), Int(menu.draft.timing))
@@ -81,7 +85,7 @@ pub fn explain(menu: Menu) {
 pub fn answer_panel(secret: [Habit]) {
   ui.panel(
     "What the vacuum was thinking",
-    height: :fixed(max_habits + 3),
+    height: :fixed(tape_view.panel_height),
     border_style: Style { color: look.vacuum_color },
     () => {
       for one in secret {

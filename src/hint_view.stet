@@ -1,13 +1,13 @@
 // The hints that the player has taken, and the offer of another.
 import extra/term_ui as ui
-import ./habit { max_habits }
 import ./habit_view
 import ./look { muted, run, strong }
 import ./puzzle { Hint }
+import ./tape_view
 
 // There's no limit to the hints that find nothing new, so they share a line.
 pub fn panel(hints: [Hint]) {
-  ui.panel("Your hints", height: :fixed(max_habits + 3), () => {
+  ui.panel("Your hints", height: :fixed(tape_view.panel_height), () => {
     if hints.is_empty() {
       ui.label(" You haven't taken any in this case.", style: muted)
     }

@@ -1,4 +1,4 @@
-// The colors and small pieces of text that the views share.
+// The colors, sizes and small pieces of text that the views share.
 import extra/tui { Color, Run, Style }
 import ./senses { Lamp }
 import ./stars { Stars, max_stars }
@@ -10,6 +10,9 @@ pub const muted = Style { dim: true }
 pub const strong = Style { bold: true }
 pub const wrong = Style { color: :numbered(203), bold: true }
 pub const correct = Style { color: :numbered(77), bold: true }
+
+// A panel's border takes a row at its top and one at its bottom.
+pub const border_rows = 2
 
 pub table lamp_color(lamp: Lamp) -> Color {
   :bump   => :numbered(209)

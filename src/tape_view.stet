@@ -18,6 +18,10 @@ const steps_ahead = 12
 
 const vacuum_row = Lamp.all.size
 const ghost_row = vacuum_row + 1
+const row_count = ghost_row + 1
+
+// The hints and the answer take the tape's place, so they're this high too.
+pub const panel_height = row_count + look.border_rows
 
 table letter(turn: Turn) -> Str {
   :left     => "L"
@@ -31,7 +35,7 @@ pub fn panel(shown: Study, runs: Runs) {
   first = max(last + 1 - visible_steps, 0)
   end = min(first + visible_steps, shown.watched + 1)
   ui.panel("Steps {first + 1} to {end}. L is left, R is right and U is reverse", () => {
-    ui.canvas(height: :fixed(ghost_row + 1), (edit frame) => {
+    ui.canvas(height: :fixed(row_count), (edit frame) => {
       draw_labels(edit frame)
       if runs.mark is some(mark) and mark < first {
         frame.put(label_width, ghost_row, "« × at step {mark + 1}", look.wrong)
