@@ -16,25 +16,27 @@ pub table Refusal | message: LogLine {
   in_use          | "another game has this casebook open"
 }
 
-// `known` is what this game last read or saved. `saved` is the progress in that, or none if the
-// casebook hasn't been begun.
-pub type Casebook {
-  pub readonly path: Path,
-  pub readonly saved: Progress? = none,
-  known: Snapshot = Snapshot { bytes: none },
+// What a casebook held at some moment, both as its bytes and as the progress that's in them.
+data Version { contents: List<u8>, progress: Progress }
+
+// `known` is what this game last read or saved, or none if the casebook hasn't been begun.
+pub type Casebook { pub readonly path: Path, known: Version? = none }
+
+pub fn Casebook.saved_game(self) -> Game? {
+  @known.map(version => Game.come_back_to(version.progress))
 }
 
 pub fn usual_path() -> Path {
-  folder = if_full(settings.path("XDG_DATA_HOME/vacuum"))
-    else if_full(settings.path("LOCALAPPDATA/vacuum"))
-    else if_full(settings.path("HOME/.local/share/vacuum"))
+  folder = if_full_path(settings.path("XDG_DATA_HOME/vacuum"))
+    else if_full_path(settings.path("LOCALAPPDATA/vacuum"))
+    else if_full_path(settings.path("HOME/.local/share/vacuum"))
     else fail settings.invalid("HOME", "it isn't set to a full path")
   io.make_folders(folder)
   "{folder}/casebook"
 }
 
 // A relative path would give each folder its own casebook. On Windows, C:\a is /C/a here.
-fn if_full(path: Path?) -> Path? {
+fn if_full_path(path: Path?) -> Path? {
   if path is some(given) and given.display().starts_with("/") { given } else { none }
 }
 
@@ -58,8 +60,8 @@ pub fn open(path: Path) -> (Casebook, io.Lock) {
 }
 
 fn load(path: Path) -> Casebook {
-  claim if succeeds and result.known.bytes is some(kept) {
-    any io.File.read_all(_) returned found { found == kept }
+  claim if succeeds and result.known is some(kept) {
+    any io.File.read_all(_) returned found { found == kept.contents }
   }
 
   file = file_details.open_regular_file(path) catch io.Error { reason: :missing, .. } {
@@ -69,33 +71,33 @@ fn load(path: Path) -> Casebook {
   // Some other file could be too large to read.
   if file.read_exact(0, heading.size) != copy heading.bytes { fail Refusal.not_a_casebook }
   contents = file.read_all()
-  Casebook { path, saved: decode(contents), known: Snapshot { bytes: contents } }
+  Casebook { path, known: Version { progress: decode(contents), contents } }
 }
 
 // A signal doesn't cut this short.
 pub fn Casebook.save(edit self, state: Game) {
   // It writes only where there's no file, or over what this game last read or saved.
   claim before Snapshot.replace_if_unchanged(expected, target, _, _) {
-    target == old @path and (expected.bytes is none or expected.bytes == old @known.bytes)
+    target == old @path and (expected.bytes is none or expected.bytes == old @known?.contents)
   }
 
   claim if succeeds {
-    any Snapshot.replace_if_unchanged(_, _, written, _) returned _ { @known.bytes == written }
+    any Snapshot.replace_if_unchanged(_, _, written, _) returned _ { @known?.contents == written }
   } else {
-    @known.bytes == old @known.bytes
+    @known?.contents == old @known?.contents
   }
 
   progress = state.progress()
   contents = encode(progress)
+  last_seen = Snapshot { bytes: @known?.contents }
   as_cleanup(() => {
-    @known.replace_if_unchanged(@path, contents) catch io.Error { reason: :changed, .. } {
+    last_seen.replace_if_unchanged(@path, contents) catch io.Error { reason: :changed, .. } {
       // A casebook that was deleted is written again.
       Snapshot { bytes: none }.replace_if_unchanged(@path, contents)
     }
   })
 
-  @saved = progress
-  @known = Snapshot { bytes: contents }
+  @known = Version { contents, progress }
 }
 
 // Returns whether a save failed because the casebook was changed, or something has taken its place.
@@ -105,7 +107,7 @@ pub fn was_changed(failure: io.Error) -> Bool {
 
 // Watching the vacuum isn't worth a write at every step.
 pub fn Casebook.save_new_work(edit self, state: Game) {
-  if @saved is some(last) and last.has_same_work(state.progress()) { return }
+  if @known is some(last) and last.progress.has_same_work(state.progress()) { return }
   @save(state)
 }
 

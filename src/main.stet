@@ -92,11 +92,7 @@ fn play_from(path: Path) -> u8 {
     }
   }
 
-  state = if opened.saved is some(progress) {
-    Game.come_back_to(progress)
-  } else {
-    first_game(u32(Random.below(1 << 32)), 1, is_practice: false)
-  }
+  state = opened.saved_game() else first_game(u32(Random.below(1 << 32)), 1, is_practice: false)
 
   var sitting = Sitting { state, book: opened }
   code = run_on_screen(edit sitting) catch e {
