@@ -1,4 +1,4 @@
-// The file that a game is kept in.
+// The file that a game is kept in, and all that can go wrong with it.
 import bytes
 import crc
 import file_changes { Snapshot }
@@ -16,6 +16,26 @@ pub table Refusal | message: LogLine {
   in_use          | "another game has this casebook open"
 }
 
+pub type Failure =
+  | bad_setting(settings.Invalid)
+  | cant_make_folder(io.Error)
+  | refused(Path, Refusal)
+  | cant_open(io.Error)
+  | changed(Path)
+  | cant_save(io.Error)
+
+// The program's name is part of each line, since a path that began one would be put in quotes.
+pub fn Failure.message(self) -> LogLine {
+  match self {
+    :bad_setting(why) => "vacuum: there's no place for a casebook: {why}"
+    :cant_make_folder(why) => "vacuum: there's no place for a casebook: {why}"
+    :refused(path, why) => "vacuum: {path}: {why.message}"
+    :cant_open(why) => "vacuum: can't open the casebook: {why}"
+    :changed(path) => "vacuum: can't save {path}: something else changed the casebook"
+    :cant_save(why) => "vacuum: can't save the casebook: {why}"
+  }
+}
+
 // What a casebook held at some moment, both as its bytes and as the progress that's in them.
 data Version { contents: List<u8>, progress: Progress }
 
@@ -27,12 +47,16 @@ pub fn Casebook.saved_game(self) -> Game? {
 }
 
 pub fn usual_path() -> Path {
-  folder = if_full_path(settings.path("XDG_DATA_HOME/vacuum"))
+  folder = usual_folder() catch e { fail Failure.bad_setting(e) }
+  io.make_folders(folder) catch e { fail Failure.cant_make_folder(e) }
+  "{folder}/casebook"
+}
+
+fn usual_folder() -> Path {
+  if_full_path(settings.path("XDG_DATA_HOME/vacuum"))
     else if_full_path(settings.path("LOCALAPPDATA/vacuum"))
     else if_full_path(settings.path("HOME/.local/share/vacuum"))
     else fail settings.invalid("HOME", "it isn't set to a full path")
-  io.make_folders(folder)
-  "{folder}/casebook"
 }
 
 // A relative path would give each folder its own casebook. On Windows, C:\a is /C/a here.
@@ -45,6 +69,15 @@ pub fn open(path: Path) -> (Casebook, io.Lock) {
   // So a file that's refused is left untouched.
   claim never uses files except [files.read, io.lock]
 
+  lock_and_load(path) catch e {
+    match e {
+      Refusal(why) => fail Failure.refused(path, why)
+      io.Error(why) => fail Failure.cant_open(why)
+    }
+  }
+}
+
+fn lock_and_load(path: Path) -> (Casebook, io.Lock) {
   // This is so that no lock is left beside a file that's refused.
   _ = load(path)
 
@@ -95,14 +128,13 @@ pub fn Casebook.save(edit self, state: Game) {
       // A casebook that was deleted is written again.
       Snapshot { bytes: none }.replace_if_unchanged(@path, contents)
     }
-  })
+  }) catch e {
+    // A folder or a pipe that has taken its place counts as a change.
+    if e.reason is :changed | :is_folder | :not_file { fail Failure.changed(@path) }
+    fail Failure.cant_save(e)
+  }
 
   @known = Version { contents, progress }
-}
-
-// Returns whether a save failed because the casebook was changed, or something has taken its place.
-pub fn was_changed(failure: io.Error) -> Bool {
-  failure.reason is :changed | :is_folder | :not_file
 }
 
 // Watching the vacuum isn't worth a write at every step.

@@ -127,7 +127,7 @@ test "the usual casebook is under the first variable that's a full path, from an
     if wanted is some(folder) {
       expect usual_path().display() == "{folder}/vacuum/casebook"
     } else {
-      expect usual_path() fails settings.Invalid { .. }
+      expect usual_path() fails :bad_setting(_)
     }
   }
 

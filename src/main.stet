@@ -34,7 +34,7 @@ Options is cli.Cli {
 const time_to_stop = 5s
 
 // Practice has no casebook.
-data Sitting { state: Game, book: Casebook? = none, failure: io.Error? = none }
+data Sitting { state: Game, book: Casebook? = none, failure: casebook.Failure? = none }
 
 // A pass draws before it handles its key, so what the key did is saved before any pass draws it.
 fn show_and_save(edit sitting: Sitting) {
@@ -66,63 +66,54 @@ fn run_on_screen(edit sitting: Sitting) -> u8 {
   }
 }
 
+fn Sitting.save_at_end(edit self) {
+  if @failure is some(e) { fail e }
+  if edit @book is some(book) { book.save(@state) }
+}
+
+fn Sitting.say_how_to_come_back(self) {
+  if @book is some(book) {
+    Console.print("Your casebook is saved in {book.path}")
+  } else {
+    Console.print(
+      "To come back to this case: vacuum --seed {@state.seed} --case {@state.puzzle.number}"
+    )
+  }
+}
+
+// Returns the exit code.
+fn play(take sitting: Sitting) -> u8 {
+  code = run_on_screen(edit sitting) catch e {
+    return io.report(1, "vacuum: can't use the terminal: {e}")
+  }
+
+  sitting.save_at_end()
+  sitting.say_how_to_come_back()
+  code
+}
+
 fn first_game(seed: u32, number: CaseNumber, is_practice: Bool) -> Game {
   var state = Game.new(seed, number, is_practice)
   state.begin_on_help()
   state
 }
 
-fn practice(seed: u32, number: CaseNumber) -> u8 {
-  var sitting = Sitting { state: first_game(seed, number, is_practice: true) }
-  code = run_on_screen(edit sitting) catch e {
-    return io.report(1, "vacuum: can't use the terminal: {e}")
-  }
-
-  Console.print(
-    "To come back to this case: vacuum --seed {seed} --case {sitting.state.puzzle.number}"
-  )
-  code
+fn practice(options: Options) -> u8 {
+  seed = options.seed else u32(Random.below(1_000_000))
+  play(Sitting { state: first_game(seed, options.first_case else 1, is_practice: true) })
 }
 
-fn play_from(path: Path) -> u8 {
-  (opened, _lock) = casebook.open(path) catch e {
-    return match e {
-      casebook.Refusal(why) => io.report(1, "vacuum: {path}: {why.message}")
-      io.Error(why) => io.report(1, "vacuum: can't open the casebook: {why}")
-    }
-  }
-
-  state = opened.saved_game() else first_game(u32(Random.below(1 << 32)), 1, is_practice: false)
-
-  var sitting = Sitting { state, book: opened }
-  code = run_on_screen(edit sitting) catch e {
-    return io.report(1, "vacuum: can't use the terminal: {e}")
-  }
-
-  sitting.save_at_end() catch e {
-    if not casebook.was_changed(e) { return io.report(1, "vacuum: can't save the casebook: {e}") }
-    return io.report(1, "vacuum: can't save {path}: something else changed the casebook")
-  }
-
-  Console.print("Your casebook is saved in {path}")
-  code
-}
-
-fn Sitting.save_at_end(edit self) {
-  if @failure is some(e) { fail e }
-  if edit @book is some(book) { book.save(@state) }
+fn play_from_casebook(options: Options) -> u8 {
+  path = options.casebook?.path() else casebook.usual_path()
+  (book, _lock) = casebook.open(path)
+  state = book.saved_game() else first_game(u32(Random.below(1 << 32)), 1, is_practice: false)
+  play(Sitting { state, book })
 }
 
 pub fn main() -> u8 {
   options = cli.read<Options>("vacuum") catch e { return cli.report(e) }
-  if options.seed is not none or options.first_case is not none {
-    return practice(options.seed else u32(Random.below(1_000_000)), options.first_case else 1)
+  is_practice = options.seed is not none or options.first_case is not none
+  (if is_practice { practice(options) } else { play_from_casebook(options) }) catch e {
+    io.report(1, e.message())
   }
-
-  if options.casebook is some(file) { return play_from(file.path()) }
-  path = casebook.usual_path() catch e {
-    return io.report(1, "vacuum: there's no place for a casebook: {e}")
-  }
-
-  play_from(path)
 }
