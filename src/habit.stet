@@ -35,7 +35,12 @@ fn Timing.is_due(self, reading: Reading) -> Bool {
   }
 }
 
-pub fn Habit.is_due(self, sensed: Senses) -> Bool { @timing.is_due(sensed.reading(@lamp)) }
+pub fn Habit.is_due(self, sensed: Senses) -> Bool {
+  // It's due just when the rulebook would let it pick the turn, if it were the only habit.
+  claim result == (rulebook.picked_turn([Habit { ..self, turn: :left }], sensed) == :left)
+
+  @timing.is_due(sensed.reading(@lamp))
+}
 
 // Returns the position of the habit that decides, which is the first that's due.
 pub fn deciding(habits: [Habit], sensed: Senses) -> Size? {
@@ -44,12 +49,6 @@ pub fn deciding(habits: [Habit], sensed: Senses) -> Size? {
 
 pub fn choose(habits: [Habit], sensed: Senses) -> Turn {
   claim result == rulebook.picked_turn(habits, sensed)
-  claim if habits.all(each => not each.is_due(sensed)) { result == :straight }
-  claim every i in 0..habits.size {
-    if habits[i].is_due(sensed) and every j in 0..i { not habits[j].is_due(sensed) } {
-      result == habits[i].turn
-    }
-  }
 
   if deciding(habits, sensed) is some(at) { habits[at].turn } else { :straight }
 }

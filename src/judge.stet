@@ -49,6 +49,9 @@ pub proof fn one_wrong_turn_fails(
 
   claim if choose(guess, step.senses) != step.turn { verdict(rooms, secret, guess) is not :passed }
 
+  // The ghost's turn there is its guess's choice. Without this step, the search is a long one.
+  spec ghost = drive(place, no_boxes, guess)[at]
+  prove ghost.turn == choose(guess, ghost.senses)
   robot.only_a_turn_parts_them(place, no_boxes, secret, guess, at)
 }
 

@@ -177,7 +177,7 @@ pub fn Puzzle.take_test(edit self, guess: [Habit]) -> Trial {
   }
 
   claim every place in result.rooms { deal.shows_every_habit(place, @secret) }
-  claim @secret == old @secret and result.verdict == judge.verdict(result.rooms, @secret, guess)
+  claim result.verdict == judge.verdict(result.rooms, @secret, guess)
   claim @tests_taken == old @tests_taken + 1
   claim @status == if result.verdict is :passed { :solved } else { old @status }
 

@@ -38,15 +38,15 @@ table turned(heading: Heading, turn: Turn) -> Heading {
 }
 
 pub fn drive(place: Room, boxes: Boxes, habits: [Habit]) -> Trail {
-  claim is_run(result, place, boxes, habits)
-
-  // It moves, senses and turns exactly as the help page says.
+  // It moves, senses and turns exactly as the help page says, and has no other secrets.
   claim rulebook.is_obeyed(result, place, boxes, habits)
 
-  // It has no other secrets: each turn follows from the habits and the senses alone.
-  claim every step in result { step.turn == choose(habits, step.senses) }
+  // The rulebook only says whether one step may follow another. This gives each as a function of
+  // the one before, which is how the lemmas below show that two runs are the same.
+  claim is_run(result, place, boxes, habits)
 
-  // It's never in a wall or in furniture.
+  // The next two name the harm without the rulebook, so they'd catch a slip that it shared with
+  // the code. It's never in a wall or in furniture.
   claim every step in result { is_on_floor(step.spot, place) }
 
   // It stays where it is, or drives one tile the way that it faces, and never into the box.
