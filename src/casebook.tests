@@ -1,11 +1,12 @@
 import system { Disks, FakeDisk, FakeEnv }
-import ./player { Player, bump_left, bump_right, down, hints_listed, left, right, up }
+import ./player { Player, down, hints_listed, left, right, up }
+import ./samples { bump_left, bump_right, rug_reverse }
 
 with Env = FakeEnv.new(), Fs, Disk, Disks, FileInfo, FileControl = FakeDisk.new()
 
 test "I come back paused, to the same step, habit, box, tape and mark" {
   var you = Player.with_casebook(11)
-  you.add_habit(player.rug_reverse)
+  you.add_habit(rug_reverse)
   you.press("{right.repeat(9)}bb{right.repeat(30)}{left.repeat(15)}")
   before = you.screen()
   expect before.contains("step 25 of 120, paused") and before.contains("BOX")
@@ -91,7 +92,7 @@ test "an old casebook opens with all of its work, and is written back as it was"
   // Only the checksum and the list of fields differ, as there's now one for the help.
   expect written[heading.size + 22..] == old_casebook[heading.size + 19..]
   expect you.screen().contains("Case 2:") and you.screen().contains("╭ Test 1") and you.stars() == 1
-  expect you.state.guess.habits == [player.rug_reverse, bump_left]
+  expect you.state.guess.habits == [rug_reverse, bump_left]
   you.press("\t")
   expect you.screen().contains("╭ Home") and you.screen().contains("BOX")
 }

@@ -1,4 +1,5 @@
-import ./player { Player, bump_left, bump_right, cases_listed, down, escape, up }
+import ./player { Player, cases_listed, down, escape, up }
+import ./samples { bump_left, bump_right }
 
 test "the casebook lists the closed cases, newest first, with the total of their stars" {
   var you = Player.new(11)

@@ -1,8 +1,6 @@
 import ./robot { first_disagreement }
 import ./room { Spot }
-
-const bump_left = Habit { timing: :each_time, lamp: :bump, turn: :left }
-const empty_room = Room { start: Spot { column: 6, row: 4 }, heading: :east }
+import ./samples { bare_room, bump_left }
 
 test "every level deals secrets that fit its clue, with rooms where each habit is needed" {
   set_time_limit(120s)
@@ -70,9 +68,9 @@ test "a room that was seen is passed over, even if it's drawn again" {
 }
 
 test "a room doesn't suit a habit that never shows in it, or one that a higher habit hides" {
-  expect suits(empty_room, [bump_left])
-  expect not suits(empty_room, [bump_left, Habit { ..bump_left, lamp: :rug }])
-  expect not suits(empty_room, [bump_left, Habit { ..bump_left, timing: :second, turn: :right }])
+  expect suits(bare_room, [bump_left])
+  expect not suits(bare_room, [bump_left, Habit { ..bump_left, lamp: :rug }])
+  expect not suits(bare_room, [bump_left, Habit { ..bump_left, timing: :second, turn: :right }])
 }
 
 test "a habit has to show three times, since once or twice could be a coincidence" {
@@ -80,15 +78,15 @@ test "a habit has to show three times, since once or twice could be a coincidenc
   secret = [bump_left, Habit { ..bump_left, lamp: :crumbs }]
   crumbs = [Spot { column: 8, row: 4 }, Spot { column: 8, row: 2 }, Spot { column: 4, row: 2 }]
   count = each(1..=3)
-  place = Room { ..empty_room, crumbs: copy crumbs[..count] }
+  place = Room { ..bare_room, crumbs: copy crumbs[..count] }
   trail = drive(place, no_boxes, secret)
   expect is_lively(trail) and trail.count(step => step.senses.crumbs.is_lit) == count
   expect suits(place, secret) == (count == 3)
 }
 
 test "a room doesn't suit a vacuum that gets stuck, or only paces" {
-  expect not suits(empty_room, [])
-  expect not suits(empty_room, [Habit { ..bump_left, turn: :around }])
+  expect not suits(bare_room, [])
+  expect not suits(bare_room, [Habit { ..bump_left, turn: :around }])
 }
 
 test "the cases go through the levels, and then stay at the last" {

@@ -1,8 +1,9 @@
 // Whole games, played through the keys and the screen.
 import ./habit { Turn }
 import ./judge
-import ./player { Player, bump_left, escape, habits_listed, in_words, right, secret_of }
+import ./player { Player, escape, habits_listed, in_words, right, secret_of }
 import ./room { Room }
+import ./samples { bump_left }
 import ./scene { Scene }
 import ./senses { Lamp }
 

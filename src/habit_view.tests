@@ -1,5 +1,6 @@
 import ./level
-import ./player { Player, bump_left, down, escape, habits_listed, in_words, left, secret_of, up }
+import ./player { Player, down, escape, habits_listed, in_words, left, secret_of, up }
+import ./samples { bump_left }
 
 const rug_around = Habit { timing: :second, lamp: :rug, turn: :around }
 

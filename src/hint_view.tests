@@ -1,5 +1,6 @@
 import ./habit { Habit, Habits }
-import ./player { Player, bump_right, escape, hints_listed, in_words, secret_of, up, wallflower }
+import ./player { Player, escape, hints_listed, in_words, secret_of, up }
+import ./samples { bump_right, wallflower }
 
 const third_bump_reverse = Habit { timing: :third, lamp: :bump, turn: :around }
 

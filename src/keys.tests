@@ -1,5 +1,6 @@
 // Keys that stand in for others, and keys that must do nothing.
-import ./player { Player, bump_right, end_key, home_key }
+import ./player { Player, end_key, home_key }
+import ./samples { bump_right }
 
 test "End and Home go to the last step and the first, just as e and s do" {
   var you = Player.paused(), other = Player.paused()

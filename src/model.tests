@@ -5,6 +5,7 @@ import ./habit { Habit, all_habits }
 import ./player { Player, down, escape, habits_listed, in_words, left, right, secret_of, up }
 import ./robot { no_boxes }
 import ./room { Heading, Room, Spot }
+import ./samples { bump_left }
 import ./scene { Robots, Scene }
 
 data Model {
@@ -224,7 +225,7 @@ fn Model.move_box(edit self, box: Spot?) {
 
 // The menu opens on the selected habit, or else on the first choice in each column.
 fn Model.pick(edit self, edit you: Player, wanted: Habit) {
-  if @selected == @habits.size { @habits.push(player.bump_left) }
+  if @selected == @habits.size { @habits.push(bump_left) }
   was = @habits[@selected]
   moves = [
     Int(wanted.timing) - Int(was.timing),

@@ -13,17 +13,6 @@ pub const left = "\x1b[D"
 pub const home_key = "\x1b[H"
 pub const end_key = "\x1b[F"
 
-pub const bump_left = Habit { timing: :each_time, lamp: :bump, turn: :left }
-pub const bump_right = Habit { ..bump_left, turn: :right }
-pub const rug_reverse = Habit { timing: :each_time, lamp: :rug, turn: :around }
-
-// This solves case 4 of seed 11.
-pub const wallflower: List<Habit> = [
-  Habit { timing: :third, lamp: :bump, turn: :left },
-  Habit { timing: :second, lamp: :rug, turn: :right },
-  Habit { timing: :each_time, lamp: :wall, turn: :right },
-]
-
 pub data Player { state: Game, session: ui.Session }
 
 // With seed 1, the first case's secret is to turn left at every bump.

@@ -1,6 +1,7 @@
 import random
 import ./furnish
 import ./room { Area, Furniture }
+import ./samples { bump_left, bump_right, habit_of, rug_reverse }
 import ./senses { Lamp }
 
 fn tile(column: room.Column, row: room.Row) -> Spot { Spot { column, row } }
@@ -14,14 +15,12 @@ const hallway = Room {
   heading: :east,
 }
 
-fn at_every(lamp: Lamp, turn: Turn) -> Habit { Habit { timing: :each_time, lamp, turn } }
-
 fn lamp_row(trail: [Step], lamp: Lamp) -> Text {
   trail.map(step => if step.senses.reading(lamp).is_lit { "*" } else { "." }).join("")
 }
 
 test "the lamps tell what the robot meets, and crumbs are sucked up only once" {
-  trail = drive(hallway, no_boxes, [at_every(:bump, :around)])[..14]
+  trail = drive(hallway, no_boxes, [habit_of(:each_time, :bump, :around)])[..14]
   expect trail.map(step => step.spot.column) == [0, 1, 2, 3, 4, 5, 5, 4, 3, 2, 1, 0, 0, 1]
   expect lamp_row(trail, :bump) == "......*.....*."
   expect lamp_row(trail, :rug) == "...**..**....."
@@ -37,7 +36,7 @@ test "it can turn left after a second bump" {
 }
 
 test "it can reverse at a rug" {
-  trail = drive(hallway, no_boxes, [at_every(:rug, :around)])
+  trail = drive(hallway, no_boxes, [rug_reverse])
   expect trail[..6].map(step => step.spot.column) == [0, 1, 2, 3, 2, 1]
 }
 
@@ -72,8 +71,8 @@ test "turns are quarter turns, as seen from above" {
 }
 
 test "the first disagreement is where the turns first differ" {
-  vacuum = drive(hallway, no_boxes, [at_every(:bump, :right)])
-  expect first_disagreement(vacuum, drive(hallway, no_boxes, [at_every(:bump, :left)])) == 6
+  vacuum = drive(hallway, no_boxes, [bump_right])
+  expect first_disagreement(vacuum, drive(hallway, no_boxes, [bump_left])) == 6
   expect first_disagreement(vacuum, vacuum) is none
 }
 

@@ -1,4 +1,5 @@
-import ./player { Player, bump_left, bump_right, rug_reverse, up, wallflower }
+import ./player { Player, up }
+import ./samples { bump_left, bump_right, rug_reverse, wallflower }
 
 test "a failed test costs a star once it has been acted out, and a passed one is free" {
   var you = Player.new(11, 4)

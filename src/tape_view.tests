@@ -1,4 +1,5 @@
-import ./player { Player, bump_right, left }
+import ./player { Player, left }
+import ./samples { bump_right }
 
 test "the tape has each lamp's count above the turn that followed" {
   var you = Player.new()

@@ -1,6 +1,7 @@
 // Taking moves back with z.
 import ./habit { Habit }
-import ./player { Player, down, escape, hints_listed, left, right, up, wallflower }
+import ./player { Player, down, escape, hints_listed, left, right, up }
+import ./samples { wallflower }
 
 const a = wallflower[0]
 const b = wallflower[1]

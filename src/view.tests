@@ -1,7 +1,8 @@
 import ./habit { Habit, Habits }
-import ./player { Player, bump_left, bump_right, down, escape, left, right, secret_of, up }
+import ./player { Player, down, escape, left, right, secret_of, up }
 import ./robot { StepIndex }
 import ./room { whole_floor }
+import ./samples { bump_left, bump_right }
 import ./scene { Scene }
 
 test "the vacuum roams by itself, and leaves a trail" {
