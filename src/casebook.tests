@@ -1,5 +1,6 @@
 import system { Disks, FakeDisk, FakeEnv }
-import ./player { Player, down, hints_listed, left, right, up }
+import ./layout { hints_listed }
+import ./player { Player, down, left, right, up }
 import ./samples { bump_left, bump_right, rug_reverse }
 
 with Env = FakeEnv.new(), Fs, Disk, Disks, FileInfo, FileControl = FakeDisk.new()

@@ -1,4 +1,5 @@
-import ./player { Player, cases_listed, down, escape, up }
+import ./layout { cases_listed }
+import ./player { Player, down, escape, up }
 import ./samples { bump_left, bump_right }
 
 test "the casebook lists the closed cases, newest first, with the total of their stars" {

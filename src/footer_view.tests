@@ -1,7 +1,8 @@
 // The keys that the footer lists, and where it puts them.
+import ./layout { last_row }
 import ./player { Player, up }
 
-fn Player.last_line(edit self) -> Text { @screen().lines()[23] }
+fn Player.last_line(edit self) -> Text { @screen().lines()[last_row] }
 
 fn Player.column_of(edit self, words: Str) -> Int {
   line = copy @screen().lines().first_where(one => one.contains(words)) else panic("no {words}")

@@ -1,7 +1,8 @@
 // Whole games, played through the keys and the screen.
 import ./habit { Turn }
 import ./judge
-import ./player { Player, escape, habits_listed, in_words, right, secret_of }
+import ./layout { answer_listed }
+import ./player { Player, escape, in_words, right, secret_of }
 import ./room { Room }
 import ./samples { bump_left }
 import ./scene { Scene }
@@ -178,7 +179,7 @@ test "an order that the home can't tell from the secret's wins with three stars"
   for one in mine { you.add_habit(one) }
   you.press("t\r")
   expect you.screen().contains("It took you 1 test.") and you.stars() == 3
-  expect habits_listed(you.screen().lines()[12..20]) == secret.map(in_words)
+  expect answer_listed(you.screen()) == secret.map(in_words)
 }
 
 test "an order that one drop of the box would expose can still fail" {

@@ -1,5 +1,6 @@
+import ./layout { answer_listed }
 import ./level
-import ./player { Player, down, escape, habits_listed, in_words, left, secret_of, up }
+import ./player { Player, down, escape, in_words, left, secret_of, up }
 import ./samples { bump_left }
 
 const rug_around = Habit { timing: :second, lamp: :rug, turn: :around }
@@ -68,5 +69,5 @@ test "a case shows its own clue, and at its end the whole secret in order" {
   var you = Player.new(2, number)
   expect you.screen().contains(level.Level.all[number - 1].clue)
   you.press("gy")
-  expect habits_listed(you.screen().lines()[13..19]) == secret_of(2, number).map(in_words)
+  expect answer_listed(you.screen()) == secret_of(2, number).map(in_words)
 }

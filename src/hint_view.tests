@@ -1,5 +1,6 @@
 import ./habit { Habit, Habits }
-import ./player { Player, escape, hints_listed, in_words, secret_of, up }
+import ./layout { first_keys_row, hints_listed, tape_title_row }
+import ./player { Player, escape, in_words, secret_of, up }
 import ./samples { bump_right, wallflower }
 
 const third_bump_reverse = Habit { timing: :third, lamp: :bump, turn: :around }
@@ -45,7 +46,7 @@ test "once the only habit has been named, the only key that's listed goes back t
   you.press("h")
   before = you.screen()
   expect before.contains("there are no more")
-  expect before.lines()[22..].join("").trim() == "esc back to work"
+  expect before.lines()[first_keys_row..].join("").trim() == "esc back to work"
   you.press("y")
   expect you.screen() == before and you.stars() == 2
 }
@@ -56,7 +57,7 @@ test "the offer is the same whether or not there's anything new to tell" {
   stuck.press("h")
   nearly.press("h")
   expect stuck.screen().contains("Take a hint? It costs a star")
-  expect stuck.screen().lines()[12..] == nearly.screen().lines()[12..]
+  expect stuck.screen().lines()[tape_title_row..] == nearly.screen().lines()[tape_title_row..]
 }
 
 test "a y that's held down takes one hint" {

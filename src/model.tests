@@ -2,7 +2,8 @@
 // checks the whole screen after each move.
 import random { Rng }
 import ./habit { Habit, all_habits }
-import ./player { Player, down, escape, habits_listed, in_words, left, right, secret_of, up }
+import ./layout { clue_row, habits_listed }
+import ./player { Player, down, escape, in_words, left, right, secret_of, up }
 import ./robot { no_boxes }
 import ./room { Heading, Room, Spot }
 import ./samples { bump_left }
@@ -282,8 +283,8 @@ test "the game agrees with a plain model, whatever the player does" (seed: u32) 
 
     expect screen.contains(", paused") != model.is_playing
     clue = you.state.puzzle.level().clue
-    expect screen.lines()[20].contains(if model.notice == "" { clue } else { model.notice })
-    expect habits_listed(screen.lines()[5..11]) == model.slots()
+    expect screen.lines()[clue_row].contains(if model.notice == "" { clue } else { model.notice })
+    expect habits_listed(screen) == model.slots()
     model.shown.expect_on(screen, model.robots())
   }
 }

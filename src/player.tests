@@ -3,6 +3,7 @@ import extra/term_ui as ui
 import ./casebook
 import ./game { Game }
 import ./habit { Habit }
+import ./layout { stars_on }
 import ./view
 
 pub const up = "\x1b[A"
@@ -60,12 +61,6 @@ pub fn Player.resize(edit self, size: (Int, Int)) {
 // Reads the stars from the top line.
 pub fn Player.stars(edit self) -> Int { stars_on(@screen()) }
 
-pub fn stars_on(screen: Str) -> Int {
-  title = screen.lines()[0]
-  expect title.count("★") + title.count("☆") == 3
-  title.count("★")
-}
-
 // Lets the timers run this many times.
 pub fn Player.wait(edit self, ticks: Int) {
   for _ in 0..ticks {
@@ -79,35 +74,6 @@ pub fn Player.add_habit(edit self, wanted: Habit) {
   columns =
     [Int(wanted.timing), Int(wanted.lamp), Int(wanted.turn)].map(moves => down.repeat(moves))
   @press("\r{columns.join(right)}\r")
-}
-
-// Returns the lines that list habits, in order and with single spaces, such as "» every bump → turn
-// left".
-pub fn habits_listed(lines: [Str]) -> List<Text> {
-  lines
-    .flat_map(line => line.split_text("│").list())
-    .filter(
-      cell => cell.contains("→") and not cell.contains("otherwise") or cell.contains("(add a")
-    )
-    .map(cell => cell.words().list().join(" "))
-}
-
-// Returns the lines of the panel of hints, with single spaces.
-pub fn hints_listed(screen: Str) -> List<Text> {
-  expect screen.lines()[12].contains("Your hints")
-  panel_lines(screen.lines()[13..19])
-}
-
-// Returns the casebook's lines that are in sight, such as "1 Fresh from the Shop ★★★ 1 0".
-pub fn cases_listed(screen: Str) -> List<Text> {
-  expect screen.lines()[1].contains("Casebook")
-  panel_lines(screen.lines()[3..22])
-}
-
-fn panel_lines(lines: [Str]) -> List<Text> {
-  lines
-    .map(line => line.replace("│", "").words().list().join(" "))
-    .filter(line => not line.is_empty())
 }
 
 // These words aren't taken from the game's tables, so that a slip there shows.

@@ -5,8 +5,9 @@ import extra/tui
 import server/scenarios { HostProcess, read_file_bytes, remove_file, start_command, write_file }
 import ./casebook
 import ./game { Game }
+import ./layout { cases_listed, habits_listed, stars_on }
 import ./main
-import ./player { cases_listed, down, escape, habits_listed, left, right, stars_on, up }
+import ./player { down, escape, left, right, up }
 
 const usual_place = "/home/me/.local/share/vacuum/casebook"
 const pick_rug_reverse = "\r{right}{down}{right}{down}{down}\r"
@@ -296,7 +297,7 @@ test "a habit that z brings back is saved as soon as it shows, but the moves bef
 
     again = crash(app, is_power_cut)
     press(again, "z", "There's nothing to take back.")
-    expect habits_listed(screen_of(again).lines()[5..11])
+    expect habits_listed(screen_of(again))
       == ["» every rug → reverse", "every bump → turn left", "(add a habit)"]
   })
 }

@@ -1,6 +1,10 @@
 // Says what the screen has to show, and reads it back a tile and a column at a time. It takes the
 // two runs from `drive`, which is proved, and shares nothing with the game's state or its views.
 import ./habit { Habit, Turn }
+import ./layout {
+  floor_lines, ghost_line_row, lamps_row, room_title_row, tape_ghost_row, tape_lines,
+  tape_title_row, tape_vacuum_row,
+}
 import ./robot { Boxes, StepIndex, Trail, drive, no_boxes }
 import ./room { Room, Spot, whole_floor }
 import ./senses { Lamp }
@@ -23,18 +27,19 @@ pub fn Scene.robots(self, secret: [Habit], habits: [Habit]) -> Robots {
 
 pub fn Scene.expect_on(self, screen: Str, robots: Robots, has_footer: Bool = true) {
   lines = screen.lines()
-  expect lines[1].contains("step {@now + 1} of 120")
+  expect lines[room_title_row].contains("step {@now + 1} of 120")
   for lamp in Lamp.all {
-    expect lines[2].contains("● {lamp.name}") == robots.vacuum[@now].senses.reading(lamp).is_lit
+    expect lines[lamps_row].contains("● {lamp.name}")
+      == robots.vacuum[@now].senses.reading(lamp).is_lit
   }
 
-  floor = lines[2..11].map(line => line.char_list())
+  floor = floor_lines(screen).map(line => line.char_list())
   for spot in whole_floor.spots() {
     @expect_tile(robots, spot, text_of(floor[spot.row][1 + 3 * spot.column..][..3]))
   }
 
-  @expect_tape(robots, lines[12], lines[13..19].map(line => line.char_list()))
-  if has_footer { @expect_footer(robots, lines[21]) }
+  @expect_tape(robots, lines[tape_title_row], tape_lines(screen).map(line => line.char_list()))
+  if has_footer { @expect_footer(robots, lines[ghost_line_row]) }
 }
 
 fn text_of(cells: [Char]) -> Text { cells.map(cell => "{cell}").join("") }
@@ -123,11 +128,11 @@ fn Scene.expect_tape(self, robots: Robots, title: Str, rows: [List<Char>]) {
         == if reading.is_lit { some(reading.count) } else { none }
     }
 
-    expect rows[4][column] == words_for(step.turn).0
+    expect rows[tape_vacuum_row][column] == words_for(step.turn).0
   }
 
-  for row in rows[..5] { expect text_of(row[11 + 2 * (last - first)..79]).is_blank() }
-  expect text_of(rows[5][10..79]).trim() == ghost_row(robots, first, last)
+  for row in rows[..tape_ghost_row] { expect text_of(row[11 + 2 * (last - first)..79]).is_blank() }
+  expect text_of(rows[tape_ghost_row][10..79]).trim() == ghost_row(robots, first, last)
 }
 
 fn ghost_row(robots: Robots, first: Int, last: Int) -> Text {

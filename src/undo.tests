@@ -1,6 +1,7 @@
 // Taking moves back with z.
 import ./habit { Habit }
-import ./player { Player, down, escape, hints_listed, left, right, up }
+import ./layout { clue_row, hints_listed, last_row, lines_except, panel_lines }
+import ./player { Player, down, escape, left, right, up }
 import ./samples { wallflower }
 
 const a = wallflower[0]
@@ -168,8 +169,8 @@ test "with nothing to take back, the screen says so until my next key, and the v
   you.wait(3)
   other.wait(3)
   (mine, theirs) = (you.screen(), other.screen())
-  expect mine.lines()[20].contains(nothing) and mine.contains(" h hint  c casebook")
-  expect mine.lines()[..20] == theirs.lines()[..20] and mine.lines()[21..] == theirs.lines()[21..]
+  expect mine.lines()[clue_row].contains(nothing) and mine.contains(" h hint  c casebook")
+  expect lines_except(mine, clue_row) == lines_except(theirs, clue_row)
   expect mine.contains("step 4 of 120 ")
 
   you.press(key)
@@ -184,8 +185,9 @@ test "z doesn't go back past coming back, and then leaves a failed test's result
   you.leave_and_come_back()
   before = you.screen()
   you.press("z")
-  expect you.screen().lines()[..23] == before.lines()[..23] and before.contains("Not yet!")
-  expect you.screen().lines()[23].contains(nothing)
+  expect lines_except(you.screen(), last_row) == lines_except(before, last_row)
+  expect before.contains("Not yet!")
+  expect you.screen().lines()[last_row].contains(nothing)
   you.press("k")
   expect you.screen() == before
 }
@@ -197,7 +199,7 @@ test "z goes back to before a test, which still counts, and its room stays mine"
   you.press("t\r")
   failed_in = copy you.state.rooms.shown.room
   you.press(each("z", "\rez", "\tez"))
-  expect you.screen().lines()[1..20] == before.lines()[1..20] and you.stars() == 2
+  expect panel_lines(you.screen()) == panel_lines(before) and you.stars() == 2
   expect you.screen().contains("You're back before your test, but it still counts.")
 
   you.press("z")
