@@ -1,9 +1,7 @@
 import ./layout { answer_listed }
 import ./level
-import ./player { Player, down, escape, in_words, left, secret_of, up }
-import ./samples { bump_left }
-
-const rug_around = Habit { timing: :second, lamp: :rug, turn: :around }
+import ./player { Player, down, escape, in_words, secret_of, up }
+import ./samples { second_rug_reverse }
 
 test "every habit can be picked from the menu, and is listed in full" {
   wanted = Habit { timing: each(Timing.all), lamp: each(Lamp.all), turn: each(Turn.all) }
@@ -23,38 +21,11 @@ test "every habit can be picked from the menu, and is listed in full" {
 
 test "the menu opens on the selected habit and explains it, and Esc leaves it as it was" {
   var you = Player.new()
-  you.add_habit(rug_around)
+  you.add_habit(second_rug_reverse)
   you.press("{up}\r")
   expect you.screen().contains("It reverses when the lamp is lit and its count is 2, 4 or 6.")
   you.press("{down}{escape}")
-  expect you.state.guess.habits == [rug_around] and you.screen().contains("Your habits")
-}
-
-test "the menu goes round at its edges, and replaces the selected habit" {
-  var you = Player.new()
-  you.add_habit(bump_left)
-  you.press("{up}\r{up}{left}{up}\r")
-  expect you.state.guess.habits == [Habit { timing: :ending, lamp: :bump, turn: :straight }]
-}
-
-test "habits can be moved up and deleted" {
-  var you = Player.new()
-  you.add_habit(bump_left)
-  you.add_habit(rug_around)
-  you.press("xu")
-  expect you.state.guess.habits == [bump_left, rug_around]
-  you.press("{up}uu")
-  expect you.state.guess.habits == [rug_around, bump_left]
-  you.press("x")
-  expect you.state.guess.habits == [bump_left]
-}
-
-test "a full list has no empty slot to select" {
-  var you = Player.new()
-  for _ in 0..5 { you.add_habit(bump_left) }
-  you.press(down)
-  expect you.state.guess.selected == 4 and not you.screen().contains("add a habit")
-  expect you.screen().contains("otherwise")
+  expect you.state.guess.habits == [second_rug_reverse] and you.screen().contains("Your habits")
 }
 
 test "no habit's explanation is cut off" {

@@ -8,6 +8,7 @@ pub fn habit_of(timing: Timing, lamp: Lamp, turn: Turn) -> Habit { Habit { timin
 pub const bump_left = habit_of(:each_time, :bump, :left)
 pub const bump_right = habit_of(:each_time, :bump, :right)
 pub const rug_reverse = habit_of(:each_time, :rug, :around)
+pub const second_rug_reverse = habit_of(:second, :rug, :around)
 
 // This solves case 4 of seed 11.
 pub const wallflower: List<Habit> = [

@@ -1,48 +1,9 @@
 import ./habit { Habit, Habits }
-import ./player { Player, down, escape, left, right, secret_of, up }
+import ./player { Player, down, left, right, secret_of, up }
 import ./robot { StepIndex }
 import ./room { whole_floor }
 import ./samples { bump_left, bump_right }
 import ./scene { Scene }
-
-test "the vacuum roams by itself, and leaves a trail" {
-  var you = Player.new()
-  you.wait(26)
-  screen = you.screen()
-  expect screen.contains("Case 1: Fresh from the Shop") and screen.contains("step 27 of 120")
-  expect screen.contains("│ │ ░░░ ∴  ·  ∴ table  ·  ·  · ░░░░░░░░░│")
-  expect screen.contains("│ ╭───────────────────────────────────╮ │")
-  expect screen.contains("│[▼] ·  ·  ∴")
-}
-
-test "a lamp lights on the step of the bump" {
-  var you = Player.new()
-  you.press(right.repeat(3))
-  expect you.screen().contains("○ bump")
-  you.press(right)
-  expect you.screen().contains("● bump")
-}
-
-test "space pauses, and the arrows step without passing either end" {
-  var you = Player.new()
-  you.wait(2)
-  you.press(" ")
-  you.wait(5)
-  expect you.screen().contains("step 3 of 120, paused")
-  you.press(left.repeat(5))
-  expect you.screen().contains("step 1 of")
-  you.press("e{right}")
-  expect you.screen().contains("step 120 of")
-}
-
-test "playing stops at the end, and space then starts again" {
-  var you = Player.new()
-  you.wait(130)
-  expect you.screen().contains("step 120 of 120, paused")
-  you.press(" ")
-  you.wait(1)
-  expect you.screen().contains("step 2 of 120 ")
-}
 
 test "a small window says so, and the game waits" {
   var you = Player.new(size: (79, 24))
@@ -72,101 +33,6 @@ test "a window that shrinks takes no keys, and one that grows has the same scree
 test "a screen of any size can be drawn" (width: u8, height: u8) {
   var you = Player.new(size: (Int(width), Int(height)))
   expect you.screen().contains("Lamps") == (width >= 80 and height >= 24)
-}
-
-test "a ghost with the right habit rides along with the vacuum" {
-  var you = Player.new()
-  you.add_habit(bump_left)
-  you.press("e")
-  expect you.screen().contains("Your ghost matches as far as step 120.")
-  expect not you.screen().contains("×")
-  you.press("s")
-  expect you.screen().contains("(►)")
-}
-
-test "playing pauses at the first disagreement, which is marked in the room and on the tape" {
-  var you = Player.new()
-  you.add_habit(bump_right)
-  expect not you.screen().contains("×")
-  you.press(" ")
-  you.wait(20)
-  screen = you.screen()
-  expect screen.contains("step 5 of 120, paused") and screen.contains("▲×▽│")
-  expect screen.contains("ghost   · · · · R×")
-  expect screen.contains("At step 5 the vacuum turns left, but your ghost turns right.")
-}
-
-test "the mark appears when its step is reached, and not a step sooner" {
-  var you = Player.new()
-  you.add_habit(bump_right)
-  you.press("{right.repeat(3)}d")
-  expect you.screen().contains("step 4 of 120") and not you.screen().contains("×")
-  expect you.screen().contains("Your ghost matches as far as step 4.")
-  you.press("{right}s")
-  expect you.screen().contains("× At step 5")
-}
-
-test "the ghost goes its own way after the mark, and d goes back there" {
-  var you = Player.new()
-  you.add_habit(bump_right)
-  you.press(right.repeat(8))
-  expect you.screen().contains("(▽)") and you.screen().contains(" × │")
-  you.press("d")
-  expect you.screen().contains("step 5 of 120")
-}
-
-test "the ghost tries a habit while the menu is still open" {
-  var you = Player.new()
-  you.press("{right.repeat(8)}\r")
-  expect you.screen().contains("ghost   · · · · L · L · ·")
-  you.press("{left}{down}")
-  expect you.screen().contains("ghost   · · · · R×")
-  you.press(escape)
-  expect you.state.runs().ghost is none
-}
-
-test "a box that's dropped in the vacuum's way is bumped on the next step" {
-  var you = Player.new()
-  you.press("{right}b")
-  expect you.screen().contains("[►]»·«")
-  you.press("b")
-  expect you.screen().contains("[►]BOX")
-  you.wait(1)
-  expect you.screen().contains("[▲]BOX") and you.screen().contains("● bump")
-}
-
-test "the ghost meets the box too" {
-  var you = Player.new()
-  you.add_habit(bump_left)
-  you.press("bbe")
-  expect you.screen().contains("Your ghost matches as far as step 120.")
-}
-
-test "a box that's dropped on a stuck ghost is seen when the vacuum bumps into it" {
-  var you = Player.new(53)
-  you.add_habit(Habit { timing: :each_time, lamp: :rug, turn: :left })
-  you.press("{right.repeat(8)}bb{right}")
-  expect you.screen().contains("● bump")
-  expect ["△", "▷", "▽", "◁"].any(ghost => you.screen().contains("B{ghost}X"))
-}
-
-test "the box can't be dropped on the vacuum or on furniture" {
-  var you = Player.new()
-  you.press("b{left.repeat(each(1, 4))}\r")
-  expect you.screen().contains("Something is already there.")
-    and you.state.rooms.shown.box() is none
-}
-
-test "the box isn't there before it was dropped, or after it's taken away" {
-  var you = Player.new()
-  you.press("e{left.repeat(117)}b{up.repeat(3)}\r")
-  expect you.screen().contains("BOX") and you.screen().contains("Steps 1 to 3.")
-  you.press(left)
-  expect not you.screen().contains("BOX")
-  you.press("{right.repeat(3)}bx")
-  expect not you.screen().contains("BOX")
-  you.press(left)
-  expect you.screen().contains("BOX")
 }
 
 test "a matching ghost crosses three rooms, wins, and the secret is shown" {

@@ -1,8 +1,7 @@
 // Taking moves back with z.
-import ./habit { Habit }
-import ./layout { clue_row, hints_listed, last_row, lines_except, panel_lines }
-import ./player { Player, down, escape, left, right, up }
-import ./samples { wallflower }
+import ../layout { clue_row, hints_listed, last_row, lines_except, panel_lines }
+import ../player { Player, down, escape, left, right, up }
+import ../samples { wallflower }
 
 const a = wallflower[0]
 const b = wallflower[1]
@@ -11,8 +10,7 @@ const nothing = "There's nothing to take back."
 
 // Starts case 4 of seed 11, paused at step 1, and enters these habits.
 fn player_with(habits: [Habit]) -> Player {
-  var you = Player.new(11, 4)
-  you.press("s")
+  var you = Player.paused(11, 4)
   for one in habits { you.add_habit(one) }
   you
 }
