@@ -1,63 +1,16 @@
 // Runs the real main several times on one simulated machine, to see what its casebook keeps.
 import file_details
 import io
-import extra/tui
-import server/scenarios { HostProcess, read_file_bytes, remove_file, start_command, write_file }
+import server/scenarios { HostProcess, read_file_bytes, remove_file, write_file }
 import ./casebook
 import ./game { Game }
 import ./layout { cases_listed, habits_listed, stars_on }
-import ./main
+import ./machine {
+  Stop, all_files, begin, begin_with_seed, casebook_at, come_back, expect_refusal, launch,
+  launch_until, on_a_machine, on_a_machine_with, pick_rug_reverse, press, quit, saved_bytes,
+  screen_of, stop, usual_place,
+}
 import ./player { down, escape, left, right, up }
-
-const usual_place = "/home/me/.local/share/vacuum/casebook"
-const pick_rug_reverse = "\r{right}{down}{right}{down}{down}\r"
-
-fn on_a_machine(scene: fn()) {
-  scenarios.run(main.main, autostart: false, settings: ["HOME=/home/me"], scene: scene)
-}
-
-fn all_files() -> Map<Text, List<u8>> { scenarios.main_host().edit_disk(disk => copy disk.files) }
-
-fn screen_of(app: HostProcess) -> Text {
-  var pane = tui.Pane.new(80, 24, 0)
-  _ = pane.push(app.terminal_output().bytes)
-  pane.frame(0).text()
-}
-
-// This looks often, since `becomes_true` could miss the whole of a test that's acted out.
-fn press(app: HostProcess, keys: Str, expected: Str) {
-  app.type_text(keys)
-  for _ in 0..100 {
-    scenarios.wait(20ms)
-    if screen_of(app).contains(expected) { return }
-  }
-
-  expect screen_of(app).contains(expected)
-}
-
-// Begins a casebook, or practice, and closes the help.
-fn begin(arguments: Str = "") -> HostProcess {
-  app = start_command(arguments, has_terminal: true)
-  press(app, "", "How to play")
-  press(app, "\r ", "step 1 of 120, paused")
-  app
-}
-
-fn begin_with_seed(seed: u32) -> HostProcess {
-  write_file(usual_place, casebook.encode(Game.new(seed, 1, is_practice: false).progress()))
-  come_back()
-}
-
-fn come_back(arguments: Str = "") -> HostProcess {
-  app = start_command(arguments, has_terminal: true)
-  press(app, "", ", paused")
-  app
-}
-
-fn quit(app: HostProcess) {
-  app.type_text("q")
-  expect app.wait_for_exit(1s) == 0
-}
 
 test "a casebook is begun at case 1, and quitting says where it is but not its seed"
     with scenarios {
@@ -67,7 +20,7 @@ test "a casebook is begun at case 1, and quitting says where it is but not its s
     ("XDG_DATA_HOME=/data", "--casebook mine", "mine"),
   )
 
-  scenarios.run(main.main, autostart: false, settings: [setting], () => {
+  on_a_machine_with([setting], () => {
     app = begin(arguments)
     expect screen_of(app).contains("Case 1:") and not screen_of(app).contains("Practice")
     quit(app)
@@ -77,7 +30,7 @@ test "a casebook is begun at case 1, and quitting says where it is but not its s
 }
 
 test "I come back to the screen that I left, by q, Ctrl-C or a signal" with scenarios {
-  way = each(0..4)
+  how = each(Stop.quit, :interrupt, :terminate, :hang_up)
   on_a_machine(() => {
     app = begin_with_seed(11)
     press(app, "{pick_rug_reverse}{right.repeat(9)}bb{right.repeat(30)}", "step 40 of 120")
@@ -85,13 +38,7 @@ test "I come back to the screen that I left, by q, Ctrl-C or a signal" with scen
     before = screen_of(app)
     expect before.contains("every rug") and before.contains("Steps 4 to 37.")
     expect before.contains("BOX") and before.contains("× At step") and stars_on(before) == 3
-    match way {
-      0 => app.type_text("q")
-      1 => app.type_text("\x03")
-      2 => app.signal(:term)
-      else => app.signal(:hup)
-    }
-
+    stop(app, how)
     expect app.wait_for_exit(1s) is not none
     again = come_back()
     scenarios.wait(2s)
@@ -134,31 +81,22 @@ test "Ctrl-C in practice gives the seed that was drawn, and that leads back to t
     app = begin("--case 3")
     press(app, "s", "step 1 of 120, paused")
     before = screen_of(app)
-    app.type_text("\x03")
+    stop(app, :interrupt)
     expect app.wait_for_exit(1s) == 130
 
     printed = app.terminal_output()
     arguments = (printed.cut_text("To come back to this case: vacuum ").1 else "").trim()
     expect arguments.words().list() is ["--seed", seed, "--case", "3"] and seed.to_u64() is not none
-    again = start_command(arguments, has_terminal: true)
-    press(again, "", "How to play")
+    again = launch_until("How to play", arguments)
     press(again, "\rs", "step 1 of 120, paused")
     expect screen_of(again) == before
   })
 }
 
-fn expect_refusal(arguments: Str, message: Str) {
-  files = all_files()
-  app = start_command(arguments, has_terminal: true)
-  expect app.wait_for_exit(1s) == 1
-  expect app.terminal_output().contains(message) and not app.terminal_output().contains("\x1b")
-  expect all_files() == files
-}
-
 test "a casebook that's cut in half is refused, and so is any other file" with scenarios {
   on_a_machine(() => {
     quit(begin())
-    whole = read_file_bytes(usual_place) else panic("it was saved")
+    whole = saved_bytes()
     write_file(usual_place, whole[..whole.size / 2])
     expect_refusal("", "vacuum: {usual_place}: this casebook is damaged")
     for text in ["hello", "hello\n".repeat(50), ""] {
@@ -183,24 +121,23 @@ test "a casebook that a game has open is refused by any name, until that's kille
     }
 
     quit(begin("--casebook another"))
-    app.signal(:kill)
+    stop(app, :kill)
     expect stars_on(screen_of(come_back("--casebook link"))) == 2
   })
 }
 
 test "of two games that begin a casebook at once, one is refused" with scenarios {
   on_a_machine(() => {
-    apps = [start_command("", has_terminal: true), start_command("", has_terminal: true)]
+    apps = [launch(), launch()]
     scenarios.wait(1s)
     expect apps.count(app => app.exit_code() == 1) == 1
     expect apps.count(app => screen_of(app).contains("How to play")) == 1
   })
 }
 
-// Kills the game, or cuts the power, and starts it again.
-fn crash(app: HostProcess, is_power_cut: Bool) -> HostProcess {
-  if is_power_cut { scenarios.power_loss() } else { app.signal(:kill) }
-
+// Kills the game, or cuts the power, and starts it again at once.
+fn crash(app: HostProcess, how: Stop) -> HostProcess {
+  stop(app, how)
   come_back()
 }
 
@@ -211,12 +148,10 @@ fn fail_test(app: HostProcess, number: Int) -> Text {
   screen_of(app)
 }
 
-fn saved_game() -> Game {
-  Game.come_back_to(casebook.decode(read_file_bytes(usual_place) else panic("it was saved")))
-}
+fn saved_game() -> Game { Game.come_back_to(casebook.decode(saved_bytes())) }
 
 test "a test counts though the game is killed as it's acted out" with scenarios {
-  is_power_cut = each(false, true)
+  how = each(Stop.kill, :power_cut)
   on_a_machine(() => {
     stays = begin_with_seed(11)
     press(stays, pick_rug_reverse, "u raise")
@@ -228,7 +163,7 @@ test "a test counts though the game is killed as it's acted out" with scenarios 
 
     app = begin_with_seed(11)
     press(app, "{pick_rug_reverse}t", "Testing.")
-    again = crash(app, is_power_cut)
+    again = crash(app, how)
     expect screen_of(again) == first and stars_on(first) == 2
     press(again, "\t", "╭ Home")
     press(again, "\t", "╭ Test 1, room 1 of 3")
@@ -241,23 +176,23 @@ test "a test counts though the game is killed as it's acted out" with scenarios 
 }
 
 test "a hint and giving up both count as soon as they show" with scenarios {
-  is_power_cut = each(false, true)
+  how = each(Stop.kill, :power_cut)
   on_a_machine(() => {
     app = begin()
     press(app, "hy", "One of its habits begins")
-    hinted = crash(app, is_power_cut)
+    hinted = crash(app, how)
     expect stars_on(screen_of(hinted)) == 2
     press(hinted, "h", "Hint 1: every bump")
     press(hinted, "n{pick_rug_reverse}gy", "What the vacuum was thinking")
 
-    closed = crash(hinted, is_power_cut)
+    closed = crash(hinted, how)
     before = screen_of(closed)
     expect before.contains("What the vacuum was thinking") and stars_on(before) == 0
     closed.type_text("t")
     expect scenarios.consistently(1s, () => screen_of(closed) == before)
     press(closed, "n", "Case 2:")
 
-    next = crash(closed, is_power_cut)
+    next = crash(closed, how)
     press(next, "c", "Casebook")
     expect cases_listed(screen_of(next)) == ["1 Fresh from the Shop ☆☆☆ 0 1"]
   })
@@ -280,7 +215,7 @@ test "a game that's killed keeps each change to its habits, boxes and rooms" wit
       app.type_text(keys)
       scenarios.wait(100ms)
       before = screen_of(app)
-      app = crash(app, is_power_cut: false)
+      app = crash(app, :kill)
       expect screen_of(app) == before
     }
   })
@@ -288,14 +223,14 @@ test "a game that's killed keeps each change to its habits, boxes and rooms" wit
 
 test "a habit that z brings back is saved as soon as it shows, but the moves before it aren't"
     with scenarios {
-  is_power_cut = each(false, true)
+  how = each(Stop.kill, :power_cut)
   on_a_machine(() => {
     app = begin()
     press(app, "{pick_rug_reverse}\r\r{up}{up}x", "» every bump")
     expect not screen_of(app).contains("every rug")
     press(app, "z", "every rug")
 
-    again = crash(app, is_power_cut)
+    again = crash(app, how)
     press(again, "z", "There's nothing to take back.")
     expect habits_listed(screen_of(again))
       == ["» every rug → reverse", "every bump → turn left", "(add a habit)"]
@@ -309,7 +244,7 @@ test "z and a kill don't bring back a star, or lose the room of a test" with sce
     _ = fail_test(app, 1)
     press(app, "zzzzz", "There's nothing to take back.")
 
-    again = crash(app, is_power_cut: false)
+    again = crash(app, :kill)
     expect screen_of(again).contains("╭ Home") and stars_on(screen_of(again)) == 1
     expect not screen_of(again).contains("BOX") and not screen_of(again).contains("every rug")
     press(again, "\t", "╭ Test 1")
@@ -321,17 +256,17 @@ test "a new casebook's first case can't be dealt again by killing the game" with
   on_a_machine(() => {
     app = begin()
     before = screen_of(app)
-    expect screen_of(crash(app, is_power_cut: false)) == before
+    expect screen_of(crash(app, :kill)) == before
   })
 }
 
 test "watching writes nothing" with scenarios {
   on_a_machine(() => {
     app = begin()
-    before = read_file_bytes(usual_place)
+    before = saved_bytes()
     press(app, " ", "step 3 of")
     press(app, "esh{escape}", "Steps 1 to 34")
-    expect read_file_bytes(usual_place) == before
+    expect saved_bytes() == before
   })
 }
 
@@ -348,7 +283,7 @@ test "if saving fails, the game stops before it shows what it couldn't record" w
   on_a_machine(() => {
     app = begin_with_seed(11)
     press(app, pick_rug_reverse, "u raise")
-    before = read_file_bytes(usual_place)
+    before = saved_bytes()
     shown = app.terminal_output().size
     scenarios.set_disk_fault(fault, checks_next_run: false)
     app.type_text(keys)
@@ -361,7 +296,7 @@ test "if saving fails, the game stops before it shows what it couldn't record" w
     expect not drawn.contains(sign) and not drawn.contains("☆")
     expect printed.contains("vacuum: can't save the casebook: ")
       and not printed.contains("is saved")
-    expect read_file_bytes(usual_place) == before
+    expect saved_bytes() == before
     scenarios.set_disk_fault(:ok)
     expect stars_on(screen_of(come_back())) == 3
   })
@@ -373,7 +308,7 @@ test "a signal that comes during a save doesn't lose it" with scenarios {
     scenarios.set_disk_fault(:slow(200ms))
     app.type_text("hy")
     scenarios.wait(100ms)
-    app.signal(:term)
+    stop(app, :terminate)
     expect app.wait_for_exit(5s) is not none and not app.terminal_output().contains("can't save")
     expect stars_on(screen_of(come_back())) == 2
   })
@@ -392,15 +327,15 @@ fn rename(from: Path, to: Path) {
 
 test "a backup that's restored during play isn't written over" with scenarios {
   is_renamed = each(false, true)
-  backup = casebook.encode(Game.new(11, 41, is_practice: false).progress())
+  backup = casebook_at(11, 41)
   on_a_machine(() => {
     app = begin("--casebook book")
     write_file(if is_renamed { "backup" } else { "book" }, backup)
     if is_renamed { rename("backup", "book") }
-    app.type_text("q")
+    stop(app, :quit)
     expect_stop_for_change(app)
     expect app.terminal_output().contains("vacuum: can't save book: something else changed")
-    expect read_file_bytes("book") == backup
+    expect saved_bytes("book") == backup
     expect screen_of(come_back("--casebook book")).contains("Case 41:")
   })
 }
@@ -421,7 +356,7 @@ test "a casebook that's deleted, or replaced by a copy of itself, is still saved
   is_deleted = each(true, false)
   on_a_machine(() => {
     app = begin("--casebook book")
-    write_file("twin", read_file_bytes("book") else panic("it was saved"))
+    write_file("twin", saved_bytes("book"))
     if is_deleted { remove_file("book") } else { rename("twin", "book") }
     press(app, "hy", "One of its habits begins")
     quit(app)
@@ -440,7 +375,7 @@ test "a second game's work is kept, though the lock that kept it out was deleted
     press(second, "gyngyn", "Case 3:")
     quit(second)
 
-    first.type_text("q")
+    stop(first, :quit)
     expect_stop_for_change(first)
     expect screen_of(come_back()).contains("Case 3:")
   })
@@ -450,14 +385,14 @@ type Meddling = emptied | cut_short | added_to | one_bit | older_save | other_ga
 
 // Changes the casebook behind the game's back. `older` is what the game had before its last save.
 fn meddle(how: Meddling, older: [u8]) {
-  var contents = read_file_bytes(usual_place) else panic("it was saved")
+  var contents = saved_bytes()
   match how {
     :emptied => contents.clear()
     :cut_short => contents.truncate(contents.size - 1)
     :added_to => contents.push('\n')
     :one_bit => contents[contents.size / 2] ^= 1
     :older_save => contents = copy older
-    :other_game => contents = casebook.encode(Game.new(12, 1, is_practice: false).progress())
+    :other_game => contents = casebook_at(12, 1)
     :folder => {
       scenarios.main_host().run_function(() => io.remove(usual_place))
       return write_file("{usual_place}/notes", "my notes")
@@ -474,7 +409,7 @@ test "whatever changed the casebook, and whatever saves it next, no file is touc
   keys = each("q", "\x03", "t", "hy", "gy", "bb", "\r\r", "z")
   on_a_machine(() => {
     app = begin_with_seed(11)
-    older = read_file_bytes(usual_place) else panic("it was saved")
+    older = saved_bytes()
     press(app, pick_rug_reverse, "u raise")
     meddle(how, older)
     files = all_files()
@@ -495,7 +430,7 @@ test "a change is kept if the game has only read the casebook, and a signal stop
     app = come_back()
     meddle(how, older: [])
     files = all_files()
-    app.signal(:term)
+    stop(app, :terminate)
     expect app.wait_for_exit(1s) is not none and all_files() == files
     expect app.terminal_output().contains("something else changed the casebook")
   })
@@ -516,7 +451,7 @@ test "a change is kept though it comes while a save is waiting for a slow disk" 
 }
 
 fn start_in_narrow_window() -> HostProcess {
-  app = start_command("", has_terminal: true)
+  app = launch()
   app.resize(60, 24)
   press(app, "", "needs a window of 80 by 24")
   app
@@ -527,8 +462,7 @@ test "a new casebook opens on the help until I've closed it, though I began in a
   on_a_machine(() => {
     quit(start_in_narrow_window())
     for keys in ["q", "\rq"] {
-      app = start_command("", has_terminal: true)
-      press(app, "", "How to play")
+      app = launch_until("How to play")
       app.type_text(keys)
       expect app.wait_for_exit(1s) == 0
     }
@@ -543,23 +477,19 @@ test "the vacuum sets off as the help closes, but only at a new casebook's very 
   is_first_start = each(true, false)
   on_a_machine(() => {
     if not is_first_start {
-      earlier = start_command("", has_terminal: true)
-      press(earlier, "", "How to play")
-      earlier.type_text("\x03")
+      earlier = launch_until("How to play")
+      stop(earlier, :interrupt)
       expect earlier.wait_for_exit(1s) == 130
       expect earlier.terminal_output().trim().ends_with("Your casebook is saved in {usual_place}")
     }
 
-    app = start_command("", has_terminal: true)
-    press(app, "", "How to play")
+    app = launch_until("How to play")
     press(app, "\r", "step 1 of 120")
     scenarios.wait(1s)
     expect screen_of(app)
       .contains(if is_first_start { "step 4 of 120 " } else { "step 1 of 120, paused" })
   })
 }
-
-type Stop = quit | interrupt | terminate | kill | power_cut
 
 table Typed  | keys: Str | closes_help: Bool {
   nothing    | ""        | false
@@ -578,12 +508,7 @@ test "each start shows the help just if I've never closed it, however I left" (v
   on_a_machine(() => {
     var has_closed_help = false
     for visit in visits {
-      app = if visit.is_narrow {
-        start_in_narrow_window()
-      } else {
-        start_command("", has_terminal: true)
-      }
-
+      app = if visit.is_narrow { start_in_narrow_window() } else { launch() }
       if not visit.is_narrow {
         press(app, "", "Case 1:")
         expect screen_of(app).contains("How to play") == not has_closed_help
@@ -592,14 +517,7 @@ test "each start shows the help just if I've never closed it, however I left" (v
 
       app.type_text(visit.typed.keys)
       scenarios.wait(1s)
-      match visit.stop {
-        :quit => app.type_text("q")
-        :interrupt => app.type_text("\x03")
-        :terminate => app.signal(:term)
-        :kill => app.signal(:kill)
-        :power_cut => scenarios.power_loss()
-      }
-
+      stop(app, visit.stop)
       scenarios.wait(1s)
     }
   })
@@ -626,8 +544,7 @@ fn is_working_folder_untouched() -> Bool {
 }
 
 test "a relative XDG_DATA_HOME counts as not set" with scenarios {
-  settings: List<Str> = ["XDG_DATA_HOME=data", "HOME=/home/me"]
-  scenarios.run(main.main, autostart: false, settings: settings, () => {
+  on_a_machine_with(["XDG_DATA_HOME=data", "HOME=/home/me"], () => {
     app = begin()
     press(app, "gyn", "Case 2:")
     quit(app)
@@ -638,7 +555,7 @@ test "a relative XDG_DATA_HOME counts as not set" with scenarios {
 }
 
 test "if HOME is relative too, there's no place for a casebook" with scenarios {
-  scenarios.run(main.main, autostart: false, settings: ["XDG_DATA_HOME=data", "HOME=me"], () => {
+  on_a_machine_with(["XDG_DATA_HOME=data", "HOME=me"], () => {
     expect_refusal("", "vacuum: there's no place for a casebook: HOME: it isn't set to a full path")
     expect is_working_folder_untouched()
   })
