@@ -83,7 +83,7 @@ fn refusal_of(contents: [u8]) -> Refusal? {
 }
 
 // The game wrote this before it had z.
-const old_casebook: [u8] = embed "before_undo.casebook"
+pub const old_casebook: [u8] = embed "before_undo.casebook"
 
 test "an old casebook opens with all of its work, and is written back as it was" {
   var you = Player.of(Game.come_back_to(decode(old_casebook)))
