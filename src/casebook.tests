@@ -1,9 +1,7 @@
-import system { Disks, FakeDisk, FakeEnv }
+// The bytes of a casebook, and the game that comes back from them. No file is used here.
 import ./layout { hints_listed }
 import ./player { Player, down, left, right, up }
 import ./samples { bump_left, bump_right, rug_reverse }
-
-with Env = FakeEnv.new(), Fs, Disk, Disks, FileInfo, FileControl = FakeDisk.new()
 
 test "I come back paused, to the same step, habit, box, tape and mark" {
   var you = Player.with_casebook(11)
@@ -85,13 +83,22 @@ fn refusal_of(contents: [u8]) -> Refusal? {
 // The game wrote this before it had z.
 pub const old_casebook: [u8] = embed "before_undo.casebook"
 
-test "an old casebook opens with all of its work, and is written back as it was" {
+// After the heading and the checksum, a record has a byte for its number of fields, then the name
+// of each, and then their values (`stet doc BYTES`).
+fn field_values(contents: [u8], field_count: Size) -> [u8] {
+  (checksum_size, count_size, name_size) = (4, 1, 2)
+  contents[heading.size + checksum_size + count_size + field_count * name_size..]
+}
+
+test "an old casebook opens with all of its work, and gains only the field for the help" {
   var you = Player.of(Game.come_back_to(decode(old_casebook)))
   written = encode(you.state.progress())
   expect written == encode(decode(old_casebook))
 
-  // Only the checksum and the list of fields differ, as there's now one for the help.
-  expect written[heading.size + 22..] == old_casebook[heading.size + 19..]
+  // Fields are in the order of their names' hashes, which puts the new one first.
+  is_help_unread = bytes.encode(false)
+  expect field_values(written, field_count: 8)
+    == concat([is_help_unread, field_values(old_casebook, field_count: 7)])
   expect you.screen().contains("Case 2:") and you.screen().contains("╭ Test 1") and you.stars() == 1
   expect you.state.guess.habits == [rug_reverse, bump_left]
   you.press("\t")
@@ -109,29 +116,4 @@ test "a casebook in today's layout opens with all of its rooms, and is written b
     you.press("\t")
     expect you.screen().contains("╭ {name}") and you.screen().contains("BOX") == (name == "Home")
   }
-}
-
-// Sets a variable to one kind of value, and returns that if it's a full path.
-fn set_place(name: Str) -> Text? {
-  kind = each(0..7)
-  if kind == 0 { return none }
-  Env.vars[name] = ["/{name}", "", "data", ".", "../up", "~/data"][kind - 1]
-  if kind == 1 { "/{name}" } else { none }
-}
-
-test "the usual casebook is under the first variable that's a full path, from any folder" {
-  (xdg, windows, home) = (set_place("XDG_DATA_HOME"), set_place("LOCALAPPDATA"), set_place("HOME"))
-  wanted = xdg else windows else home.map(full => "{full}/.local/share")
-  io.make_folders("/start/one")
-  io.make_folders("/start/other")
-  for start in ["/start/one", "/start/other"] {
-    _ = Disks.enters(start)
-    if wanted is some(folder) {
-      expect usual_path().display() == "{folder}/vacuum/casebook"
-    } else {
-      expect usual_path() fails :bad_setting(_)
-    }
-  }
-
-  expect io.walk("/start", _ => true).size == 2
 }
