@@ -20,9 +20,8 @@ None.
 
 ## Other rules
 ### Robots and rooms
-- A run is 120 steps long, both when it's watched and in a test. All lamps are dark at its first step.
+- All lamps are dark at a run's first step.
 - A robot turns and drives in the same step, and "reverse" turns it round.
-- The player has five slots.
 - A lamp is counted whenever it's lit, whichever habit decides.
 - The ghost appears with its first habit, and there's no test without one. It has its own lamps and crumbs, and passes through the vacuum. Once the two have parted, the box may be dropped on the ghost, which can drive out of it. Until it does, the tile shows both, as in `B▷X`.
 - Each room has one box. Moving or removing it holds from the current step to the end, replaces any later moves, and wipes the tape after that step. Test rooms have no box.

@@ -1,8 +1,39 @@
 // Whole cases, from the deal to a win or to giving up. A test of one subject, such as the box, goes
 // beside that part of the game, in game/. One of how something is drawn goes beside its view.
-import ./layout { answer_listed }
-import ./player { Player, escape, in_words, right, secret_of }
+import ./layout { answer_listed, tape_lines }
+import ./player { Player, down, escape, in_words, left, right, secret_of, up }
 import ./samples { bump_left }
+
+test "the first case goes as README.md shows" {
+  var state = Game.new(1, 1, is_practice: true)
+  state.begin_on_help()
+  var you = Player.of(state)
+  you.press("\rs")
+  expect you.screen().contains("It has one plain habit.")
+  you.press(right.repeat(8))
+  expect you.screen().contains("╭ Steps 1 to 9.")
+  expect tape_lines(you.screen()) == [
+    "│ bump            1   2   │                                                    │",
+    "│ rug             ┊   ┊   │                                                    │",
+    "│ crumbs    1     ┊   ┊   │                                                    │",
+    "│ wall            ┊   ┊   │                                                    │",
+    "│ vacuum  · · · · L · L · ·                                                    │",
+    "│ ghost                                                                        │",
+  ]
+
+  you.press("\r{left}{down}\r")
+  expect you.screen().contains("× At step 5 the vacuum turns left, but your ghost turns right.")
+  you.press("{up}\r{left}{up}\r")
+  expect you.screen().contains("Your ghost matches as far as step 9.")
+  you.press("bb")
+  you.wait(1)
+  expect you.screen().contains("BOX(▼)") and you.screen().contains("● bump")
+  you.press("e")
+  expect you.screen().contains("Your ghost matches as far as step 120.")
+  you.press("t\r")
+  expect you.screen().contains("Solved! Your ghost matched every step in all 3 rooms.")
+  expect you.screen().contains("It took you 1 test. You've earned 3 stars.")
+}
 
 test "every level is won by picking its secret from the menu" {
   seed = u32(each(0..3))
